@@ -1,0 +1,45 @@
+// Decimal numbers as people write them, with any number of digits.
+import big { Integer, Nat }
+import system
+import ./fraction { Fraction, Ratio }
+
+// The number `units / 10^places`. It keeps its trailing zeros, so 1.50 prints as it was written.
+pub data Number { units: Integer, places: Size }
+
+pub spec fn Number.ratio(self) -> Ratio {
+  Ratio { top: @units.value(), bottom: big.power(10, @places) }
+}
+
+pub fn power_of_ten(exponent: Size) -> Integer {
+  claim result.value() == big.power(10, exponent)
+
+  Integer.from_int(10).pow(exponent)
+}
+
+pub fn Number.fraction(self) -> Fraction {
+  claim result.ratio() == @ratio()
+
+  Fraction { numerator: @units, denominator: power_of_ten(@places) }
+}
+
+pub Number is Shown {
+  fn text(self) -> Text {
+    sign = if @units.negative { "-" } else { "" }
+    digits = @units.magnitude.decimal().pad_start(@places + 1, '0')
+    if @places == 0 { return "{sign}{digits}" }
+    "{sign}{digits.first_bytes(digits.size - @places)}.{digits.last_bytes(@places)}"
+  }
+}
+
+pub Number is FromText {
+  misfit = "must be a decimal number, such as 12.05"
+
+  fn read(text: Str) -> Number? {
+    is_negative = text.starts_with("-")
+    unsigned = text.strip_prefix("-") else text.trim_prefix("+")
+    (whole, after_point) = unsigned.cut('.')
+    decimals = after_point else ""
+    digits = try Nat.parse_decimal("{whole}{decimals}", system.no_limit)
+    Number { units: Integer.from_sign_and_magnitude(is_negative, digits), places: decimals.size }
+  }
+}
