@@ -22,6 +22,11 @@ pub fn Number.fraction(self) -> Fraction {
   Fraction { numerator: @units, denominator: power_of_ten(@places) }
 }
 
+// Adds `count` to the last digit.
+pub fn Number.step(self, count: Int) -> Number {
+  Number { units: @units.add_int(count), places: @places }
+}
+
 pub Number is Shown {
   fn text(self) -> Text {
     sign = if @units.negative { "-" } else { "" }
