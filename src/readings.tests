@@ -1,0 +1,39 @@
+fn summary(text: Str) -> List<Text> {
+  parse(text).map(series => {
+    "{series.cavity}: {series.readings.map(each => "{each.shot}={each.value}").join(" ")}"
+  })
+}
+
+test "rows in any order are sorted by cavity and shot" {
+  expect summary("shot,cavity,value\n10,B,1.0\n9,A,2\n9,B,-3.50\n2,A,4\n")
+    == ["B: 9=-3.50 10=1.0", "A: 2=4 9=2"]
+}
+
+test "a spreadsheet's export is read" {
+  expect summary("\u{feff}Value, Operator ,CAVITY,Shot\r\n 1.5 ,\"Ng, A\", A 1 , 7\r\n,,,\r\n\r\n")
+    == ["A 1: 7=1.5"]
+}
+
+test "a header alone has no cavities" { expect summary("shot,cavity,value\n").is_empty() }
+
+test "a bad row is refused, with its line" {
+  header = "shot,cavity,value\n1,A,1\n"
+  expect parse(
+    header + each("x,A,1", "-1,A,1", "2.5,A,1", "99999999999999999999,A,1")
+  ) fails InputError.bad_shot(3)
+  expect parse(header + "2, ,1") fails InputError.blank_cavity(3)
+  expect parse(header + each("2,A,", "2,A,n/a", "2,A,\"1,5\"")) fails InputError.bad_value(3)
+  expect parse(header + "2,A,1,5") fails csv.ParseError { line: 3, kind: :wrong_cell_count }
+}
+
+test "a missing column is refused" {
+  expect parse("shot,value\n") fails InputError.missing_column("cavity")
+  expect parse("") fails InputError.missing_column("shot")
+}
+
+test "a cavity can't have two readings for one shot, even equal ones" {
+  expect parse("shot,cavity,value\n1,A,1\n2,A,1\n1,B,1\n1,A,1\n") fails InputError.repeated_shot(
+    "A",
+    1,
+  )
+}
