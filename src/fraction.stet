@@ -1,5 +1,6 @@
 // Exact fractions of any size. Nothing here rounds, and nothing is reduced to its lowest terms.
 import big { Integer }
+import system
 
 pub data Fraction { numerator: Integer, denominator: Integer } where denominator.sign() > 0
 
@@ -62,4 +63,20 @@ pub fn Fraction.compare(self, other: Fraction) -> Int {
   claim (result < 0) == other.ratio().exceeds(@ratio())
 
   @numerator.mul(other.denominator).compare(other.numerator.mul(@denominator))
+}
+
+// A file holds a fraction as text, such as "1003/100", which no JSON reader will round.
+pub Fraction is Shown {
+  fn text(self) -> Text { "{@numerator}/{@denominator}" }
+}
+
+pub Fraction is FromText {
+  misfit = "must be a fraction, such as 1003/100"
+
+  fn read(text: Str) -> Fraction? {
+    (top, bottom) = text.cut('/')
+    numerator = try Integer.parse_decimal(top, system.no_limit)
+    denominator = try Integer.parse_decimal(try bottom, system.no_limit)
+    if denominator.sign() > 0 { Fraction { numerator, denominator } } else { none }
+  }
 }

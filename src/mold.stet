@@ -1,0 +1,84 @@
+// The frozen baselines of a whole mold, and the file that keeps them.
+import json { Json }
+import ./baseline { Estimate, MinReadings, estimate, most_places }
+import ./number { Number }
+import ./readings { Reading, Series, Shot }
+
+// The shots of good production, including both ends.
+pub data Stretch { first: Shot, last: Shot } where first <= last
+
+// `count` is how many readings the cavity has in the stretch, and `places` the most decimal places
+// that any of them has.
+pub data Cavity { count: Size, places: Size, baseline: Estimate }
+
+pub data Mold { stretch: Stretch, min_readings: MinReadings, cavities: Map<Text, Cavity> }
+
+pub Mold is Json { is_saved = true }
+
+pub type FreezeError = no_readings | ends_early(last_shot: Shot)
+
+pub FreezeError is Shown {
+  fn text(self) -> Text {
+    match self {
+      :no_readings => "there are no readings"
+      :ends_early(last_shot) => "the readings end at shot {last_shot}, before the stretch does"
+    }
+  }
+}
+
+pub fn Stretch.values(self, readings: [Reading]) -> List<Number> {
+  claim every reading in readings {
+    if @first <= reading.shot <= @last { result.has(reading.value) }
+  }
+
+  claim result.size == readings.count(reading => @first <= reading.shot <= @last)
+
+  readings.filter(each => @first <= each.shot <= @last).map(each => each.value)
+}
+
+pub fn freeze_cavity(readings: [Reading], stretch: Stretch, min_readings: MinReadings) -> Cavity {
+  claim result.baseline == estimate(stretch.values(readings), min_readings)
+
+  values = stretch.values(readings)
+  Cavity {
+    count: values.size,
+    places: most_places(values),
+    baseline: estimate(values, min_readings),
+  }
+}
+
+pub proof fn new_readings_never_move_a_baseline(
+  before: [Reading],
+  new: [Reading],
+  after: [Reading],
+  stretch: Stretch,
+  min_readings: MinReadings,
+) {
+  require after == before + new, every reading in new { reading.shot > stretch.last }
+  claim if freeze_cavity(before, stretch, min_readings) returns was {
+    if freeze_cavity(after, stretch, min_readings) returns now { now == was }
+  }
+
+  prove stretch.values(after) == stretch.values(before)
+}
+
+pub fn freeze(measured: [Series], stretch: Stretch, min_readings: MinReadings) -> Mold {
+  // Only shots after the stretch are ever judged, so a stretch that reached into the future would
+  // hide the shots up to its end.
+  last_shot = measured.filter_map(series => series.readings.last()?.shot).max()
+    else fail FreezeError.no_readings
+  if last_shot < stretch.last { fail FreezeError.ends_early(last_shot) }
+
+  var cavities = Map<Text, Cavity>()
+  for series in measured {
+    cavities[series.cavity] = freeze_cavity(series.readings, stretch, min_readings)
+  }
+
+  Mold { stretch, min_readings, cavities }
+}
+
+pub fn Mold.usable_count(self) -> Int { @cavities.count((_, each) => each.baseline is :usable(_)) }
+
+pub fn Mold.encode(self) -> Text { json.pretty(json.encode(self)) + "\n" }
+
+pub fn decode(saved: [u8]) -> Mold { json.decode_saved<Mold>(saved) }
