@@ -1,0 +1,37 @@
+// The algebra behind `squaring_tips_nothing`.
+part of limits
+
+proof fn compare_by_squares(offset: Ratio, k: Ratio, sd: Ratio, variance: Ratio) {
+  require offset.bottom > 0, k.bottom > 0, sd.bottom > 0, variance.bottom > 0
+  require k.top >= 0, sd.top > 0
+  require sd.top * sd.top * variance.bottom == variance.top * (sd.bottom * sd.bottom)
+  claim (offset.top > 0 and offset.times(offset).exceeds(k.times(k).times(variance)))
+    == offset.exceeds(k.times(sd))
+
+  left = offset.top * (k.bottom * sd.bottom)
+  right = k.top * sd.top * offset.bottom
+  left_squared = offset.top * offset.top * (k.bottom * k.bottom * variance.bottom)
+  right_squared = k.top * k.top * variance.top * (offset.bottom * offset.bottom)
+  scale = sd.bottom * sd.bottom
+  prove left * left * variance.bottom == left_squared * scale
+  big.multiply_both_sides(
+    k.top * k.top * offset.bottom * offset.bottom,
+    sd.top * sd.top * variance.bottom,
+    variance.top * scale,
+  )
+  prove right * right * variance.bottom == right_squared * scale
+  scaling_keeps_order(left * left, right * right, variance.bottom)
+  scaling_keeps_order(left_squared, right_squared, scale)
+  scaling_keeps_order(offset.top, 0, k.bottom * sd.bottom)
+  squaring_keeps_order(left, right)
+}
+
+proof fn squaring_keeps_order(a: Int, b: Int) {
+  require b >= 0
+  claim (a > b) == (a > 0 and a * a > b * b)
+}
+
+proof fn scaling_keeps_order(a: Int, b: Int, scale: Int) {
+  require scale > 0
+  claim (a * scale > b * scale) == (a > b)
+}
