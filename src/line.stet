@@ -40,6 +40,8 @@ pub fn Line.new(center: Fraction, multiple: Fraction, radicand: Fraction) -> Lin
   Line { center, square: signed_square(multiple).mul(radicand) }
 }
 
+pub fn Line.at(height: Fraction) -> Line { Line { center: height, square: Fraction.of(0) } }
+
 pub fn Line.position(self, value: Number) -> Position {
   claim result == @position_of(value.ratio())
 
