@@ -1,0 +1,77 @@
+// Finds runs in a row of marks, where a mark says that a reading counts toward a rule.
+
+// "At least `needed` of `size` in a row."
+pub data Window { needed: Int, size: Int } where 1 <= needed <= size
+
+// The marks from `start` to `end`. The window was first met at `raised`, and last met at `end`.
+pub data Run { start: Size, raised: Size, end: Size }
+
+// Near the start of the row, a window holds only the marks that there are.
+pub spec fn Window.start_for(self, end: Int) -> Int { max(end + 1 - @size, 0) }
+
+// A window is met by the reading that completes it, and so never by an unmarked one.
+pub spec fn Window.is_met_at(self, marks: [Bool], at: Int) -> Bool {
+  0 <= at < marks.size
+    and marks[at]
+    and marks[@start_for(at)..at + 1].count(mark => mark) >= @needed
+}
+
+pub spec fn Run.includes_window(self, window: Window, at: Int) -> Bool {
+  @start <= window.start_for(at) and @raised <= at <= @end
+}
+
+pub spec fn Run.is_real(self, window: Window, marks: [Bool]) -> Bool {
+  @start == window.start_for(@raised)
+    and @raised <= @end
+    and window.is_met_at(marks, @raised)
+    and window.is_met_at(marks, @end)
+}
+
+// Windows that are met and overlap make one run, so a long drift is reported once.
+pub fn Window.find_runs(self, marks: [Bool]) -> List<Run> {
+  claim every run in result { run.is_real(self, marks) }
+  claim every at in 0..marks.size {
+    if @is_met_at(marks, at) {
+      any run in result { run.includes_window(self, at) }
+    }
+  }
+
+  positions = @met_positions(marks)
+  var runs = List<Run>()
+  for done, at in positions {
+    invariant every run in runs { run.is_real(self, marks) }
+    invariant every run in runs { done > 0 and run.end <= positions[done - 1] }
+    invariant every i in 0..done {
+      any run in runs { run.includes_window(self, positions[i]) }
+    }
+
+    start = max(at + 1 - @size, 0)
+    if runs.last() is some(latest) and start <= latest.end {
+      runs[runs.size - 1].end = at
+    } else {
+      runs.push(Run { start, raised: at, end: at })
+    }
+  }
+
+  runs
+}
+
+fn Window.met_positions(self, marks: [Bool]) -> List<Size> {
+  claim every at in result { @is_met_at(marks, at) }
+  claim every at in 0..marks.size {
+    if @is_met_at(marks, at) { result.has(at) }
+  }
+
+  claim result.is_sorted()
+
+  var positions = List<Size>(), count = 0
+  for at, mark in marks {
+    invariant count == marks[@start_for(at - 1)..at].count(each => each)
+
+    if mark { count += 1 }
+    if at >= @size and marks[at - @size] { count -= 1 }
+    if mark and count >= @needed { positions.push(at) }
+  }
+
+  positions
+}

@@ -1,0 +1,25 @@
+// Returns each run's start, the position that raised it and its end. An x is a mark.
+fn runs_in(row: Str, needed: Int, size: Int) -> List<(Int, Int, Int)> {
+  Window { needed, size }.find_runs(row.bytes.map(byte => byte == 'x'))
+    .map(run => (run.start, run.raised, run.end))
+}
+
+test "a run is raised by the mark that completes it, and lasts as long as the marks do" {
+  expect runs_in("xx.xx", 3, 3).is_empty()
+  expect runs_in(".xxxxx.xxx", 3, 3) == [(1, 3, 5), (7, 9, 9)]
+}
+
+test "two of three allows one gap, but not two" {
+  expect runs_in("x..x..x", 2, 3).is_empty()
+  expect runs_in("x.x.x..xx", 2, 3) == [(0, 2, 4), (6, 8, 8)]
+}
+
+test "a window is met as soon as it has enough marks, even before it's full" {
+  expect runs_in("xx", 2, 3) == [(0, 1, 1)]
+  expect runs_in("x....x", 2, Int.max_value()) == [(0, 5, 5)]
+}
+
+test "a window of one makes a run of each mark" {
+  expect runs_in("xx.x", 1, 1) == [(0, 0, 0), (1, 1, 1), (3, 3, 3)]
+  expect runs_in("", 1, 1).is_empty()
+}
