@@ -1,0 +1,111 @@
+// The patterns that raise an alarm, and the words that a user sets them with.
+import ./limits { Deviations, Limit, Side, control_limit }
+import ./number { Number }
+import ./runs { Window }
+
+pub type Direction = rising | falling
+
+// It takes two readings to rise or fall.
+pub type TrendLength = Int where it >= 2
+
+pub type Rule =
+  | beyond(window: Window, limit: Limit)              // so many readings beyond one limit
+  | trend(length: TrendLength, direction: Direction)  // each reading past the one before it
+
+pub Rule is Shown {
+  fn text(self) -> Text {
+    match self {
+      :beyond(window, limit) => "{window_words(window)} {limit_words(limit)}"
+      :trend(length, direction) => "{length} in a row {direction.name}"
+    }
+  }
+}
+
+fn window_words(window: Window) -> Text {
+  if window.size == 1 {
+    "1 reading"
+  } else if window.needed == window.size {
+    "{window.size} in a row"
+  } else {
+    "{window.needed} of {window.size}"
+  }
+}
+
+fn limit_words(limit: Limit) -> Text {
+  if limit.distance.count.units.is_zero() { return "{limit.side.name} the mean" }
+  match limit.side {
+    :above => "above mean + {limit.distance.count} sd"
+    :below => "below mean - {limit.distance.count} sd"
+  }
+}
+
+pub data BadPattern { pattern: Text }
+
+pub BadPattern is Shown {
+  fn text(self) -> Text {
+    "'{@pattern}' isn't a rule. Write one like '8 same-side', '8 above', '2 of 3 beyond 2', "
+      + "'4 of 5 below 1.5' or '6 rising'"
+  }
+}
+
+// The Western Electric rules, apart from the control limits.
+const default_patterns: List<Text> = ["2 of 3 beyond 2", "4 of 5 beyond 1", "8 same-side"]
+
+pub fn control_rule(side: Side) -> Rule {
+  :beyond(Window { needed: 1, size: 1 }, control_limit(side))
+}
+
+// Returns the control limits, and then the rules for these patterns, or for the default ones if
+// there are none.
+pub fn rule_set(patterns: [Text]) -> List<Rule> {
+  claim if succeeds {
+    result.has(control_rule(:above)) and result.has(control_rule(:below))
+  }
+
+  var chosen: List<Rule> = [control_rule(:above), control_rule(:below)]
+  for pattern in if patterns.is_empty() { default_patterns[..] } else { patterns } {
+    for rule in parse(pattern) else fail BadPattern { pattern } { chosen.push_unique(rule) }
+  }
+
+  chosen
+}
+
+// A pattern that covers both sides, or both directions, gives a rule for each.
+fn parse(pattern: Str) -> List<Rule>? {
+  words = pattern.words().list()
+  match words {
+    [length, "rising"] => trends(length, [:rising])
+    [length, "falling"] => trends(length, [:falling])
+    [length, "trending"] => trends(length, [:rising, :falling])
+    [needed, "of", size, ..] => zones(try parse_window(needed, size), words[3..])
+    [size, ..] => zones(try parse_window(size, size), words[1..])
+    [] => none
+  }
+}
+
+fn trends(count: Str, directions: [Direction]) -> List<Rule>? {
+  length = try TrendLength.of(try count.to_int())
+  directions.map(direction => Rule.trend(length, direction))
+}
+
+fn parse_window(needed_word: Str, size_word: Str) -> Window? {
+  needed = try needed_word.to_int()
+  size = try size_word.to_int()
+  if 1 <= needed <= size { Window { needed, size } } else { none }
+}
+
+fn zones(window: Window, words: [Str]) -> List<Rule>? {
+  match words {
+    ["same-side"] => zones_on(Side.all, window, "0")
+    ["beyond", distance] => zones_on(Side.all, window, distance)
+    [side] => zones_on([try Side.from_name(side)], window, "0")
+    [side, distance] => zones_on([try Side.from_name(side)], window, distance)
+    else => none
+  }
+}
+
+fn zones_on(sides: [Side], window: Window, distance: Str) -> List<Rule>? {
+  count = try Number.read(distance)
+  if count.units.negative { return none }
+  sides.map(side => Rule.beyond(window, Limit { side, distance: Deviations { count } }))
+}
