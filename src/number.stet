@@ -22,6 +22,12 @@ pub fn Number.fraction(self) -> Fraction {
   Fraction { numerator: @units, denominator: power_of_ten(@places) }
 }
 
+pub fn Number.exceeds(self, other: Number) -> Bool {
+  claim result == @ratio().exceeds(other.ratio())
+
+  @fraction().compare(other.fraction()) > 0
+}
+
 // Adds `count` to the last digit.
 pub fn Number.step(self, count: Int) -> Number {
   Number { units: @units.add_int(count), places: @places }

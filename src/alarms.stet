@@ -1,0 +1,119 @@
+// Applies one rule to one cavity's readings.
+import ./baseline { Baseline }
+import ./readings { Reading, Shot }
+import ./rules { Rule }
+import ./runs { Run, Window }
+
+// `shot` is the one that first completed the pattern. `readings` goes on for as long as it held.
+pub data Alarm { cavity: Text, rule: Rule, shot: Shot, readings: List<Reading> }
+
+// Whether the reading at `at` counts toward the rule. An equal reading neither rises nor falls.
+pub spec fn counts(rule: Rule, baseline: Baseline, series: [Reading], at: Int) -> Bool {
+  0 <= at < series.size and match rule {
+    :beyond(_, limit) => limit.is_passed_by(baseline, series[at].value)
+    :trend(_, :rising) => at > 0 and series[at].value.ratio().exceeds(series[at - 1].value.ratio())
+    :trend(_, :falling) => at > 0 and series[at - 1].value.ratio().exceeds(series[at].value.ratio())
+  }
+}
+
+pub spec fn marks_of(rule: Rule, baseline: Baseline, series: [Reading]) -> [Bool] {
+  range_list(0, series.size).map(at => counts(rule, baseline, series, at))
+}
+
+// Six readings in a row make five steps.
+pub fn window_of(rule: Rule) -> Window {
+  match rule {
+    :beyond(window, _) => window
+    :trend(length, _) => Window { needed: length - 1, size: length - 1 }
+  }
+}
+
+// Whether the reading at `at` completes the rule's pattern.
+pub spec fn completes(rule: Rule, baseline: Baseline, series: [Reading], at: Int) -> Bool {
+  window_of(rule).is_met_at(marks_of(rule, baseline, series), at)
+}
+
+pub fn find(cavity: Str, rule: Rule, baseline: Baseline, series: [Reading]) -> List<Alarm> {
+  // No pattern is missed, and nor is any reading that counts toward it.
+  claim every at in 0..series.size {
+    if completes(rule, baseline, series, at) {
+      any alarm in result {
+        every i in window_of(rule).start_for(at)..=at {
+          if counts(rule, baseline, series, i) { alarm.readings.has(series[i]) }
+        }
+      }
+    }
+  }
+
+  // No alarm is false, or is put down to another cavity or rule.
+  claim every alarm in result {
+    alarm.cavity == cavity and alarm.rule == rule and any at in 0..series.size {
+      series[at].shot == alarm.shot and completes(rule, baseline, series, at)
+    }
+  }
+
+  // No reading that's on a limit, or inside it, is ever blamed for passing it.
+  claim if rule is :beyond(_, limit) {
+    every alarm in result {
+      every reading in alarm.readings { limit.is_passed_by(baseline, reading.value) }
+    }
+  }
+
+  marks = mark(rule, baseline, series)
+  window_of(rule).find_runs(marks).map(run => Alarm {
+    cavity,
+    rule,
+    shot: series[run.raised].shot,
+    readings: evidence(rule, series, marks, run),
+  })
+}
+
+fn mark(rule: Rule, baseline: Baseline, series: [Reading]) -> List<Bool> {
+  claim result == marks_of(rule, baseline, series)
+
+  var marks = List<Bool>()
+  for at, reading in series {
+    invariant marks.size == at
+    invariant every i in 0..at { marks[i] == counts(rule, baseline, series, i) }
+
+    marks.push(match rule {
+      :beyond(_, limit) => limit.is_passed(baseline, reading.value)
+      :trend(_, :rising) => at > 0 and reading.value.exceeds(series[at - 1].value)
+      :trend(_, :falling) => at > 0 and series[at - 1].value.exceeds(reading.value)
+    })
+  }
+
+  marks
+}
+
+// Returns the marked readings of a run, after the one that a trend started from.
+fn evidence(rule: Rule, series: [Reading], marks: [Bool], run: Run) -> List<Reading> {
+  require marks.size == series.size
+  claim every at in run.start..=run.end {
+    if marks[at] { result.has(series[at]) }
+  }
+
+  claim if rule is :beyond(_, _) {
+    every reading in result {
+      any at in 0..marks.size { marks[at] and series[at] == reading }
+    }
+  }
+
+  var behind = List<Reading>()
+  if rule is :trend(_, _) { behind.push(series[run.start - 1]) }
+  for at in run.start..run.end + 1 {
+    invariant every i in run.start..at {
+      if marks[i] { behind.has(series[i]) }
+    }
+
+    invariant if rule is :beyond(_, _) {
+      every reading in behind {
+        any i in 0..marks.size { marks[i] and series[i] == reading }
+      }
+    }
+
+    if marks[at] { behind.push(series[at]) }
+  }
+
+  behind
+}
