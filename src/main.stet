@@ -4,7 +4,7 @@ import io
 import system
 import ./baseline { MinReadings }
 import ./mold { Mold, Stretch }
-import ./readings { Series, Shot }
+import ./readings { Measured, Shot }
 import ./report
 
 // No command changes or removes a file, so a baseline stays as it was frozen.
@@ -38,7 +38,7 @@ table Status | exit_code: u8 {
 // A failure, in words for the user.
 data Problem { message: Text }
 
-fn load_readings(file: cli.FileOrDash) -> List<Series> {
+fn load_readings(file: cli.FileOrDash) -> Measured {
   bytes = io.reader_or_stdin(file.path()).read_all() catch e {
     fail Problem { message: "{e.unquoted()}" }
   }

@@ -2,7 +2,7 @@
 import json { Json }
 import ./baseline { Estimate, MinReadings, estimate, most_places }
 import ./number { Number }
-import ./readings { Reading, Series, Shot }
+import ./readings { Measured, Reading, Shot }
 
 // The shots of good production, including both ends.
 pub data Stretch { first: Shot, last: Shot } where first <= last
@@ -62,16 +62,23 @@ pub proof fn new_readings_never_move_a_baseline(
   prove stretch.values(after) == stretch.values(before)
 }
 
-pub fn freeze(measured: [Series], stretch: Stretch, min_readings: MinReadings) -> Mold {
+pub fn freeze(measured: Measured, stretch: Stretch, min_readings: MinReadings) -> Mold {
+  // Every cavity is frozen, and from its own readings.
+  claim if succeeds {
+    result.stretch == stretch and every name, series in measured {
+      result.cavities.get(name) == freeze_cavity(series, stretch, min_readings)
+    }
+  }
+
   // Only shots after the stretch are ever judged, so a stretch that reached into the future would
   // hide the shots up to its end.
-  last_shot = measured.filter_map(series => series.readings.last()?.shot).max()
-    else fail FreezeError.no_readings
+  last_shot =
+    measured.filter_map((_, series) => series.last()?.shot).max() else fail FreezeError.no_readings
   if last_shot < stretch.last { fail FreezeError.ends_early(last_shot) }
 
   var cavities = Map<Text, Cavity>()
-  for series in measured {
-    cavities[series.cavity] = freeze_cavity(series.readings, stretch, min_readings)
+  for name, series in measured {
+    cavities[name] = freeze_cavity(series, stretch, min_readings)
   }
 
   Mold { stretch, min_readings, cavities }

@@ -7,8 +7,8 @@ pub type Shot = Int where it >= 0
 
 pub data Reading { shot: Shot, value: Number }
 
-// One cavity's readings, in the order that its parts were made.
-pub data Series { cavity: Text, readings: List<Reading> }
+// Each cavity's readings, in the order that its parts were made.
+pub type Measured = Map<Text, List<Reading>>
 
 pub type InputError =
   | missing_column(name: Text)
@@ -30,7 +30,7 @@ pub InputError is Shown {
 }
 
 // Returns the cavities in the order that the text first names them.
-pub fn parse(text: Str) -> List<Series> {
+pub fn parse(text: Str) -> Measured {
   var rows = csv.named_reader(text, ',')
   rows.rename_columns(name => name.trim().lower_ascii())
   shot_column = find_column(rows.names, "shot")
@@ -49,9 +49,8 @@ pub fn parse(text: Str) -> List<Series> {
     by_cavity.get_or_insert(cavity, []).push(Reading { shot, value })
   }
 
-  var mold = List<Series>()
-  for cavity, readings in take by_cavity { mold.push(in_shot_order(cavity, readings)) }
-  mold
+  for cavity, edit series in by_cavity { sort_by_shot(cavity, edit series) }
+  by_cavity
 }
 
 fn find_column(names: [Text], name: Str) -> Size {
@@ -60,12 +59,10 @@ fn find_column(names: [Text], name: Str) -> Size {
 
 fn parse_shot(text: Str) -> Shot? { Shot.of(try text.to_int()) }
 
-fn in_shot_order(cavity: Str, take readings: List<Reading>) -> Series {
+fn sort_by_shot(cavity: Str, edit readings: List<Reading>) {
   readings.sort_by_int(reading => reading.shot)
   for i in 1..readings.size {
     shot = readings[i].shot
     if shot == readings[i - 1].shot { fail InputError.repeated_shot(cavity, shot) }
   }
-
-  Series { cavity, readings }
 }

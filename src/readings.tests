@@ -1,6 +1,6 @@
 fn summary(text: Str) -> List<Text> {
-  parse(text).map(series => {
-    "{series.cavity}: {series.readings.map(each => "{each.shot}={each.value}").join(" ")}"
+  parse(text).map((cavity, series) => {
+    "{cavity}: {series.map(each => "{each.shot}={each.value}").join(" ")}"
   })
 }
 
