@@ -1,0 +1,80 @@
+// Gives each cavity of a mold its verdict on the readings that came after the baseline.
+import ./alarms { Alarm, completes }
+import ./baseline { Baseline }
+import ./mold { Mold }
+import ./readings { Measured, Reading }
+import ./rules { Rule }
+
+pub type Verdict =
+  | in_control
+  | drifting(alarms: List<Alarm>)  // in the order that they were raised
+  | no_baseline
+  | no_later_readings
+
+// `later` counts the cavity's readings after the stretch, and `earlier` the rest.
+pub data Finding { earlier: Size, later: Size, verdict: Verdict }
+
+pub type Findings = Map<Text, Finding>
+
+pub spec fn has_pattern(chosen: [Rule], baseline: Baseline, series: [Reading]) -> Bool {
+  any rule in chosen {
+    any at in 0..series.size { completes(rule, baseline, series, at) }
+  }
+}
+
+// Covers the baseline's cavities, and then any that only the readings have.
+pub fn check(frozen: Mold, measured: Measured, chosen: [Rule]) -> Findings {
+  claim every name, series in measured { result.get(name) == judge(frozen, name, series, chosen) }
+  claim every name, _ in frozen.cavities { result.has(name) }
+
+  var findings = Findings()
+  for name, _ in frozen.cavities { findings[name] = judge(frozen, name, [], chosen) }
+
+  for name, series in measured { findings[name] = judge(frozen, name, series, chosen) }
+  findings
+}
+
+pub fn judge(frozen: Mold, cavity: Str, series: [Reading], chosen: [Rule]) -> Finding {
+  spec judged = series.filter(reading => reading.shot > frozen.stretch.last)
+  claim if frozen.cavities.get(cavity) is some(known) and known.baseline is :usable(baseline) {
+    (result.verdict is :drifting(_)) == has_pattern(chosen, baseline, judged)
+  } else {
+    result.verdict is :no_baseline
+  }
+
+  // A cavity is never passed without having been looked at.
+  claim if result.verdict is :in_control {
+    any reading in series { reading.shot > frozen.stretch.last }
+  }
+
+  later = series.filter(reading => reading.shot > frozen.stretch.last)
+  verdict = if frozen.cavities.get(cavity) is some(known) and known.baseline is :usable(baseline) {
+    apply_rules(cavity, baseline, later, chosen)
+  } else {
+    Verdict.no_baseline
+  }
+
+  Finding { earlier: series.size - later.size, later: later.size, verdict }
+}
+
+fn apply_rules(cavity: Str, baseline: Baseline, series: [Reading], chosen: [Rule]) -> Verdict {
+  claim (result is :drifting(_)) == has_pattern(chosen, baseline, series)
+  claim if result is :in_control { series.size > 0 }
+  claim if result is :drifting(all) {
+    is_permutation(all, chosen.flat_map(rule => alarms.find(cavity, rule, baseline, series)))
+  }
+
+  if series.is_empty() { return :no_later_readings }
+  var raised = List<Alarm>()
+  for done, rule in chosen {
+    invariant raised.is_empty() == not has_pattern(chosen[..done], baseline, series)
+
+    invariant raised == chosen[..done].flat_map(each => alarms.find(cavity, each, baseline, series))
+
+    raised.append(alarms.find(cavity, rule, baseline, series))
+  }
+
+  if raised.is_empty() { return :in_control }
+  raised.sort_by_int(alarm => alarm.shot)
+  :drifting(raised)
+}
