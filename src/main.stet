@@ -4,8 +4,10 @@ import io
 import system
 import ./baseline { MinReadings }
 import ./mold { Mold, Stretch }
+import ./monitor { Findings }
 import ./readings { Measured, Shot }
 import ./report
+import ./rules
 
 // No command changes or removes a file, so a baseline stays as it was frozen.
 claim never uses files except [files.read, io.save_new]
@@ -14,7 +16,8 @@ claim never uses files except [files.read, io.save_new]
 // READINGS is a CSV file with the columns shot, cavity and value, or - for standard input.
 type Command =
   | freeze(readings: cli.FileOrDash, FreezeOptions)  // freeze baselines from good production
-  | show(baseline: cli.File)                         // print the baselines and control limits
+  | show(baseline: cli.File)  // print the baselines and control limits
+  | check(baseline: cli.File, readings: cli.FileOrDash, CheckOptions)  // judge later readings
 
 data FreezeOptions {
   first: Shot,                     // the first shot of good production
@@ -23,7 +26,14 @@ data FreezeOptions {
   min_readings: MinReadings = 20,  // the fewest readings that make a baseline
 } where first <= last, "--from is after --to"
 
+data CheckOptions {
+  // a run rule, such as '8 same-side', '7 above', '2 of 3 beyond 2' or '6 rising'. With none,
+  // the Western Electric rules apply. The control limits are always checked
+  patterns: List<Text>,
+}
+
 Command is cli.Cli
+CheckOptions is cli.Cli { patterns as "-r --rule RULE" }
 
 FreezeOptions is cli.Cli {
   first as "--from SHOT", last as "--to SHOT", out as "-o --out BASELINE"
@@ -31,6 +41,7 @@ FreezeOptions is cli.Cli {
 
 table Status | exit_code: u8 {
   fine       | 0
+  alarm      | 1
   failed     | 2
   incomplete | 3
 }
@@ -76,6 +87,14 @@ fn baseline_status(frozen: Mold) -> Status {
   if frozen.usable_count() == frozen.cavities.size { :fine } else { :incomplete }
 }
 
+fn drift_status(findings: Findings) -> Status {
+  claim (result.exit_code == 0) == every _, finding in findings { finding.verdict is :in_control }
+  claim (result.exit_code == 1) == any _, finding in findings { finding.verdict is :drifting(_) }
+
+  if findings.any((_, finding) => finding.verdict is :drifting(_)) { return :alarm }
+  if findings.all((_, finding) => finding.verdict is :in_control) { :fine } else { :incomplete }
+}
+
 fn freeze(file: cli.FileOrDash, options: FreezeOptions) -> Status {
   measured = load_readings(file)
   stretch = Stretch { first: options.first, last: options.last }
@@ -97,10 +116,18 @@ fn show(frozen: Mold) -> Status {
   baseline_status(frozen)
 }
 
+fn check(frozen: Mold, file: cli.FileOrDash, options: CheckOptions) -> Status {
+  chosen = rules.rule_set(options.patterns) catch e { fail Problem { message: "{e}" } }
+  findings = monitor.check(frozen, load_readings(file), chosen)
+  print(report.drift(frozen, findings))
+  drift_status(findings)
+}
+
 fn run(command: Command) -> Status {
   match command {
     :freeze(file, options) => freeze(file, options)
     :show(file) => show(load_baselines(file))
+    :check(saved, file, options) => check(load_baselines(saved), file, options)
   }
 }
 

@@ -109,3 +109,96 @@ test "bad input is refused, with the reason" with scenarios {
     expect read_file("base") is none
   })
 }
+
+fn check_rows(rows: Str, options: Str = "") -> CommandResult {
+  _ = run_command(freeze_good)
+  run_command("check base - {options}", input: "shot,cavity,value\n{rows}")
+}
+
+test "readings on the limits are in control" with scenarios {
+  with_tool(() => {
+    expect check_rows("4,A,10.3\n5,A,9.7\n4,B,26.19\n5,B,15.81\n") == CommandResult {
+      stdout: """
+        Baseline: shots 1 to 3. Only later shots are judged.
+
+        cavity  earlier  later  verdict
+        A             0      2  in control
+        B             0      2  in control
+
+        """,
+    }
+  })
+}
+
+test "an alarm names the cavity, the rule and the readings" with scenarios {
+  with_tool(() => {
+    rows = "3,A,10.1\n4,A,10\n4,B,21.5\n5,B,22\n6,B,23\n7,B,22\n8,B,22\n9,B,26.20\n"
+    expect check_rows(rows, "--rule '5 above' -r '3 rising'") == CommandResult {
+      exit_code: 1,
+      stdout: """
+        Baseline: shots 1 to 3. Only later shots are judged.
+
+        ALARM cavity B, shot 6: 3 in a row rising
+          shot 4: 21.5, shot 5: 22, shot 6: 23
+        ALARM cavity B, shot 8: 5 in a row above the mean (21.00)
+          shot 4: 21.5, shot 5: 22, shot 6: 23, shot 7: 22, shot 8: 22
+          shot 9: 26.20
+        ALARM cavity B, shot 9: 1 reading above mean + 3 sd (26.19)
+          shot 9: 26.20
+
+        cavity  earlier  later  verdict
+        A             1      1  in control
+        B             0      6  DRIFTING: 3 alarms, starting at shot 6
+
+        """,
+    }
+  })
+}
+
+test "a cavity that can't be judged says why, and only an alarm outranks it" with scenarios {
+  with_tool(() => {
+    write_file("good.csv", good + "1,C,5\n2,C,5\n3,C,5\n3,D,5\n")
+    expect check_rows("4,A,10\n4,C,9\n4,D,9\n4,E,9\n") == CommandResult {
+      exit_code: 3,
+      stdout: """
+        Baseline: shots 1 to 3. Only later shots are judged.
+
+        cavity  earlier  later  verdict
+        A             0      1  in control
+        B             0      0  NOT JUDGED: no readings after shot 3
+        C             0      1  NOT JUDGED: baseline has no variation
+        D             0      1  NOT JUDGED: baseline too short: needs 3 readings
+        E             0      1  NOT JUDGED: not in the baseline
+
+        """,
+    }
+
+    expect check_rows("").exit_code == 3
+    expect check_rows("4,A,11\n").exit_code == 1
+  })
+}
+
+test "check goes by the frozen file, even if the stretch's readings have changed" with scenarios {
+  with_tool(() => {
+    result = check_rows("1,A,0\n2,A,11\n3,A,22\n4,A,11\n")
+    expect result.stdout.contains("cavity A, shot 4: 1 reading above mean + 3 sd (10.300)")
+    expect run_command("show base") == CommandResult { stdout: good_table }
+  })
+}
+
+test "a misspelled rule is refused" with scenarios {
+  with_tool(() => {
+    result = check_rows("4,A,10\n", "--rule '8 abov'")
+    expect result.exit_code == 2 and result.stdout.is_empty()
+    expect result.stderr.starts_with("drift: '8 abov' isn't a rule")
+  })
+}
+
+test "a cavity's name can't forge a line of the report" with scenarios {
+  with_tool(() => {
+    name = "\"A\nforged\""
+    write_file("good.csv", good.replace("A", name))
+    report = check_rows("4,{name},11\n").stdout
+    expect report.contains("ALARM") and not report.contains("\nforged")
+  })
+}

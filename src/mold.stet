@@ -12,6 +12,7 @@ pub data Stretch { first: Shot, last: Shot } where first <= last
 pub data Cavity { count: Size, places: Size, baseline: Estimate }
 
 pub data Mold { stretch: Stretch, min_readings: MinReadings, cavities: Map<Text, Cavity> }
+  where cavities.size > 0, "it has no cavities"
 
 pub Mold is Json { is_saved = true }
 

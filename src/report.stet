@@ -1,12 +1,16 @@
 // The words and tables that the commands print. Numbers are only ever rounded here, for printing.
+import printf
 import unicode
+import ./alarms { Alarm }
 import ./baseline { Baseline }
 import ./limits { control_limit }
 import ./line { Line }
 import ./mold { Cavity, Mold }
+import ./monitor { Finding, Findings }
 
 // Statistics are printed with this many more decimal places than the baseline's readings have.
 const extra_places = 2
+const readings_per_line = 5
 
 fn printed_places(cavity: Cavity) -> Size { cavity.places + extra_places }
 
@@ -40,15 +44,65 @@ fn baseline_cells(
   count: Size,
   cells: fn(Baseline) -> List<Text>,
 ) -> List<Text> {
-  dashes = List<Text>.filled(count, "-")
+  if cavity.baseline is :usable(baseline) { return cells(baseline) }
+  List<Text>.filled(count, "-") + [why_unusable(frozen, cavity)]
+}
+
+fn why_unusable(frozen: Mold, cavity: Cavity) -> Text {
   match cavity.baseline {
-    :usable(baseline) => cells(baseline)
-    :too_short => dashes + ["baseline too short: needs {frozen.min_readings} readings"]
-    :no_variation => dashes + ["baseline has no variation"]
+    :too_short => "baseline too short: needs {frozen.min_readings} readings"
+    :no_variation => "baseline has no variation"
+    :usable(_) => panic("only a cavity with no usable baseline needs a reason")
   }
 }
 
 // Lays out a name and five numbers in each row, which may end with a remark.
 fn number_table(rows: [List<Text>]) -> Text {
   unicode.format_table(rows, [:left, :right, :right, :right, :right, :right])
+}
+
+// Every alarm, and then a line for each cavity, which comes last so that it stays on the screen.
+pub fn drift(frozen: Mold, findings: Findings) -> Text {
+  var text = "{heading(frozen)}. Only later shots are judged.\n\n"
+  var rows: List<List<Text>> = [["cavity", "earlier", "later", "verdict"]]
+  for name, finding in findings {
+    if finding.verdict is :drifting(raised) {
+      cavity = frozen.cavities.get(name) else panic("a cavity with alarms has been frozen")
+      for alarm in raised { text.add(alarm_lines(cavity, alarm)) }
+      text.add("\n")
+    }
+
+    rows.push([name, "{finding.earlier}", "{finding.later}", verdict_words(frozen, name, finding)])
+  }
+
+  text + unicode.format_table(rows, [:left, :right, :right])
+}
+
+fn alarm_lines(cavity: Cavity, alarm: Alarm) -> Text {
+  var text = "ALARM cavity {printf.replace_control_chars(alarm.cavity)}, shot {alarm.shot}: "
+  text.add("{alarm.rule}")
+  if alarm.rule is :beyond(_, limit) {
+    :usable(baseline) = cavity.baseline else panic("a cavity with alarms has a baseline")
+    text.add(" ({limit.rounded(baseline, printed_places(cavity))})")
+  }
+
+  for group in alarm.readings.chunks(readings_per_line) {
+    text.add("\n  {group.map(reading => "shot {reading.shot}: {reading.value}").join(", ")}")
+  }
+
+  text + "\n"
+}
+
+fn verdict_words(frozen: Mold, name: Str, finding: Finding) -> Text {
+  match finding.verdict {
+    :in_control => "in control"
+    :drifting(raised) =>
+      "DRIFTING: {raised.size.with_noun("alarm", "alarms")}, starting at shot {raised[0].shot}"
+    :no_later_readings => "NOT JUDGED: no readings after shot {frozen.stretch.last}"
+    :no_baseline => if frozen.cavities.get(name) is some(cavity) {
+      "NOT JUDGED: {why_unusable(frozen, cavity)}"
+    } else {
+      "NOT JUDGED: not in the baseline"
+    }
+  }
 }

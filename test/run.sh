@@ -27,6 +27,11 @@ expect_text err 'already exists'
 expect_exit 0 show base.json
 expect_text out '9.700       10.300'
 
+printf 'shot,cavity,value\n4,A,10.3\n' | expect_exit 0 check base.json -
+printf 'shot,cavity,value\n4,A,10.3000000000000000001\n' | expect_exit 1 check base.json -
+expect_text out 'ALARM cavity A, shot 4: 1 reading above mean + 3 sd (10.300)'
+expect_exit 3 check base.json good.csv
+
 cmp base.json first.json
 
 expect_exit 0 --help
