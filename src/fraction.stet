@@ -56,6 +56,13 @@ pub fn Fraction.mul(self, other: Fraction) -> Fraction {
   }
 }
 
+pub fn Fraction.reciprocal(self) -> Fraction {
+  require @sign() > 0
+  claim result.ratio() == Ratio { top: @ratio().bottom, bottom: @ratio().top }
+
+  Fraction { numerator: @denominator, denominator: @numerator }
+}
+
 // Returns -1, 0 or 1 as this is less than, equal to or greater than `other`. Unlike `==`, it takes
 // 1/2 and 2/4 for the same number.
 pub fn Fraction.compare(self, other: Fraction) -> Int {

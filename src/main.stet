@@ -3,8 +3,10 @@ import cli
 import io
 import system
 import ./baseline { MinReadings }
+import ./capability { Tolerance }
 import ./mold { Mold, Stretch }
 import ./monitor { Findings }
+import ./number { Number }
 import ./readings { Measured, Shot }
 import ./report
 import ./rules
@@ -18,6 +20,7 @@ type Command =
   | freeze(readings: cli.FileOrDash, FreezeOptions)  // freeze baselines from good production
   | show(baseline: cli.File)  // print the baselines and control limits
   | check(baseline: cli.File, readings: cli.FileOrDash, CheckOptions)  // judge later readings
+  | capability(baseline: cli.File, ToleranceOptions)  // print Cp, Cpl, Cpu and Cpk
 
 data FreezeOptions {
   first: Shot,                     // the first shot of good production
@@ -32,7 +35,19 @@ data CheckOptions {
   patterns: List<Text>,
 }
 
+data ToleranceOptions {
+  lower: Number?,  // the part's lower tolerance limit
+  upper: Number?,  // the part's upper tolerance limit
+}
+  where lower is not none or upper is not none, "--lower or --upper is needed",
+    is_in_order(lower, upper), "--lower has to be less than --upper"
+
+fn is_in_order(lower: Number?, upper: Number?) -> Bool {
+  if lower is some(low) and upper is some(high) { high.exceeds(low) } else { true }
+}
+
 Command is cli.Cli
+ToleranceOptions is cli.Cli { lower as "--lower LIMIT", upper as "--upper LIMIT" }
 CheckOptions is cli.Cli { patterns as "-r --rule RULE" }
 
 FreezeOptions is cli.Cli {
@@ -123,11 +138,17 @@ fn check(frozen: Mold, file: cli.FileOrDash, options: CheckOptions) -> Status {
   drift_status(findings)
 }
 
+fn show_capability(frozen: Mold, options: ToleranceOptions) -> Status {
+  print(report.capabilities(frozen, Tolerance { lower: options.lower, upper: options.upper }))
+  baseline_status(frozen)
+}
+
 fn run(command: Command) -> Status {
   match command {
     :freeze(file, options) => freeze(file, options)
     :show(file) => show(load_baselines(file))
     :check(saved, file, options) => check(load_baselines(saved), file, options)
+    :capability(file, options) => show_capability(load_baselines(file), options)
   }
 }
 

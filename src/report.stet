@@ -1,12 +1,14 @@
-// The words and tables that the commands print. Numbers are only ever rounded here, for printing.
+// The words and tables that the commands print.
 import printf
 import unicode
 import ./alarms { Alarm }
 import ./baseline { Baseline }
+import ./capability { Tolerance, indices }
 import ./limits { control_limit }
 import ./line { Line }
 import ./mold { Cavity, Mold }
 import ./monitor { Finding, Findings }
+import ./number { Number }
 
 // Statistics are printed with this many more decimal places than the baseline's readings have.
 const extra_places = 2
@@ -29,7 +31,7 @@ fn heading(frozen: Mold) -> Text {
 
 fn statistics(frozen: Mold, cavity: Cavity) -> List<Text> {
   places = printed_places(cavity)
-  baseline_cells(frozen, cavity, 4, baseline => [
+  baseline_cells(frozen, cavity, baseline => [
     "{Line.at(baseline.mean).round(places)}",
     "{baseline.deviation().round(places)}",
     "{control_limit(:below).rounded(baseline, places)}",
@@ -37,15 +39,35 @@ fn statistics(frozen: Mold, cavity: Cavity) -> List<Text> {
   ])
 }
 
-// Returns `count` cells about a cavity's baseline. If it has none, they're dashes, and why follows.
-fn baseline_cells(
-  frozen: Mold,
-  cavity: Cavity,
-  count: Size,
-  cells: fn(Baseline) -> List<Text>,
-) -> List<Text> {
+pub fn capabilities(frozen: Mold, tolerance: Tolerance) -> Text {
+  var rows: List<List<Text>> = [["cavity", "readings", "Cp", "Cpl", "Cpu", "Cpk"]]
+  for name, cavity in frozen.cavities {
+    rows.push(
+      [name, "{cavity.count}"] + baseline_cells(frozen, cavity, baseline => {
+        found = indices(baseline, tolerance)
+        [or_dash(found.cp), or_dash(found.cpl), or_dash(found.cpu), or_dash(found.cpk)]
+      })
+    )
+  }
+
+  "{heading(frozen)}. Tolerance: {tolerance_words(tolerance)}\n\n{number_table(rows)}"
+}
+
+fn tolerance_words(tolerance: Tolerance) -> Text {
+  var words = List<Text>()
+  if tolerance.lower is some(lower) { words.push("at least {lower}") }
+  if tolerance.upper is some(upper) { words.push("at most {upper}") }
+  words.join(", ")
+}
+
+fn or_dash(index: Number?) -> Text {
+  if index is some(known) { "{known}" } else { "-" }
+}
+
+// Returns four cells about a cavity's baseline. If it has none, they're dashes, and why follows.
+fn baseline_cells(frozen: Mold, cavity: Cavity, cells: fn(Baseline) -> List<Text>) -> List<Text> {
   if cavity.baseline is :usable(baseline) { return cells(baseline) }
-  List<Text>.filled(count, "-") + [why_unusable(frozen, cavity)]
+  List<Text>.filled(4, "-") + [why_unusable(frozen, cavity)]
 }
 
 fn why_unusable(frozen: Mold, cavity: Cavity) -> Text {

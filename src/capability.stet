@@ -1,0 +1,69 @@
+// Capability indices, which compare a baseline's spread with the part's tolerance.
+import ./baseline { Baseline }
+import ./fraction { Fraction, Ratio }
+import ./line { Line, signed_square_of }
+import ./number { Number }
+
+const index_places = 3
+
+// A part may have a limit on one side only.
+pub data Tolerance { lower: Number?, upper: Number? }
+
+// An index is none if it needs a limit that the tolerance doesn't have.
+pub data Indices { cp: Number?, cpl: Number?, cpu: Number?, cpk: Number? }
+
+// Whether index × deviations × √variance > room, compared by the signed squares of both sides.
+pub spec fn overstates(index: Ratio, room: Ratio, deviations: Int, baseline: Baseline) -> Bool {
+  signed_square_of(index)
+    .times(Ratio { top: deviations * deviations, bottom: 1 })
+    .times(baseline.variance.ratio())
+    .exceeds(signed_square_of(room))
+}
+
+// Whether `index` is room / (deviations × √variance), rounded down.
+pub spec fn is_index(index: Number, room: Ratio, deviations: Int, baseline: Baseline) -> Bool {
+  next = Ratio { ..index.ratio(), top: index.units.value() + 1 }
+  index.places == 3
+    and not overstates(index.ratio(), room, deviations, baseline)
+    and overstates(next, room, deviations, baseline)
+}
+
+pub fn indices(baseline: Baseline, tolerance: Tolerance) -> Indices {
+  spec mean = baseline.mean.ratio()
+  claim if tolerance.lower is some(lower) {
+    result.cpl is some(cpl) and is_index(cpl, mean.minus(lower.ratio()), 3, baseline)
+  }
+
+  claim if tolerance.upper is some(upper) {
+    result.cpu is some(cpu) and is_index(cpu, upper.ratio().minus(mean), 3, baseline)
+  }
+
+  claim if tolerance.lower is some(lower) and tolerance.upper is some(upper) {
+    result.cp is some(cp) and is_index(cp, upper.ratio().minus(lower.ratio()), 6, baseline)
+  }
+
+  // Cpk is the index of one side, and never better than either side's.
+  claim result.cpk == result.cpl or result.cpk == result.cpu
+  claim if result.cpl is some(cpl) { result.cpk is some(cpk) and not cpk.exceeds(cpl) }
+  claim if result.cpu is some(cpu) { result.cpk is some(cpk) and not cpk.exceeds(cpu) }
+
+  cpl = tolerance.lower.map(lower => index(baseline.mean.sub(lower.fraction()), 3, baseline))
+  cpu = tolerance.upper.map(upper => index(upper.fraction().sub(baseline.mean), 3, baseline))
+  cp = tolerance.width().map(width => index(width, 6, baseline))
+  Indices { cp, cpl, cpu, cpk: lesser(cpl, cpu) }
+}
+
+fn Tolerance.width(self) -> Fraction? { (try @upper).fraction().sub((try @lower).fraction()) }
+
+fn lesser(a: Number?, b: Number?) -> Number? {
+  if a is some(first) and b is some(second) and first.exceeds(second) { b } else { a else b }
+}
+
+// It's rounded down, so that an index just short of a target such as 1.33 doesn't seem to meet it.
+fn index(room: Fraction, deviations: Int, baseline: Baseline) -> Number {
+  require deviations == 3 or deviations == 6
+  claim is_index(result, room.ratio(), deviations, baseline)
+
+  spread_squared = Fraction.of(deviations * deviations).mul(baseline.variance)
+  Line(Fraction.of(0), room, spread_squared.reciprocal()).round_down(index_places)
+}
