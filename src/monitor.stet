@@ -25,7 +25,9 @@ pub spec fn has_pattern(chosen: [Rule], baseline: Baseline, series: [Reading]) -
 // Covers the baseline's cavities, and then any that only the readings have.
 pub fn check(frozen: Mold, measured: Measured, chosen: [Rule]) -> Findings {
   claim every name, series in measured { result.get(name) == judge(frozen, name, series, chosen) }
-  claim every name, _ in frozen.cavities { result.has(name) }
+  claim every name, _ in frozen.cavities {
+    measured.has(name) or result.get(name) == judge(frozen, name, [], chosen)
+  }
 
   var findings = Findings()
   for name, _ in frozen.cavities { findings[name] = judge(frozen, name, [], chosen) }
@@ -38,6 +40,7 @@ pub fn judge(frozen: Mold, cavity: Str, series: [Reading], chosen: [Rule]) -> Fi
   spec judged = series.filter(reading => reading.shot > frozen.stretch.last)
   claim if frozen.cavities.get(cavity) is some(known) and known.baseline is :usable(baseline) {
     (result.verdict is :drifting(_)) == has_pattern(chosen, baseline, judged)
+      and result.verdict == apply_rules(cavity, baseline, judged, chosen)
   } else {
     result.verdict is :no_baseline
   }
