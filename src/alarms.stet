@@ -73,9 +73,6 @@ fn mark(rule: Rule, baseline: Baseline, series: [Reading]) -> List<Bool> {
 
   var marks = List<Bool>()
   for at, reading in series {
-    invariant marks.size == at
-    invariant every i in 0..at { marks[i] == counts(rule, baseline, series, i) }
-
     marks.push(match rule {
       :beyond(_, limit) => limit.is_passed(baseline, reading.value)
       :trend(_, :rising) => at > 0 and reading.value.exceeds(series[at - 1].value)
@@ -102,16 +99,6 @@ fn evidence(rule: Rule, series: [Reading], marks: [Bool], run: Run) -> List<Read
   var behind = List<Reading>()
   if rule is :trend(_, _) { behind.push(series[run.start - 1]) }
   for at in run.start..run.end + 1 {
-    invariant every i in run.start..at {
-      if marks[i] { behind.has(series[i]) }
-    }
-
-    invariant if rule is :beyond(_, _) {
-      every reading in behind {
-        any i in 0..marks.size { marks[i] and series[i] == reading }
-      }
-    }
-
     if marks[at] { behind.push(series[at]) }
   }
 

@@ -79,11 +79,7 @@ fn find_mean(values: [Number], places: Size) -> Fraction {
   claim result.ratio() == mean_of(values, places)
 
   var total = Integer.from_int(0)
-  for at, value in values {
-    invariant total.value() == total_of(values[..at], places)
-
-    total = total.add(in_units(value, places))
-  }
+  for value in values { total = total.add(in_units(value, places)) }
 
   Fraction { numerator: total, denominator: power_of_ten(places).mul_int(values.size) }
 }

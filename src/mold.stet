@@ -59,8 +59,6 @@ pub proof fn new_readings_never_move_a_baseline(
   claim if freeze_cavity(before, stretch, min_readings) returns was {
     if freeze_cavity(after, stretch, min_readings) returns now { now == was }
   }
-
-  prove stretch.values(after) == stretch.values(before)
 }
 
 pub fn freeze(measured: Measured, stretch: Stretch, min_readings: MinReadings) -> Mold {

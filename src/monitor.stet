@@ -72,8 +72,6 @@ fn apply_rules(cavity: Str, baseline: Baseline, series: [Reading], chosen: [Rule
   for done, rule in chosen {
     invariant raised.is_empty() == not has_pattern(chosen[..done], baseline, series)
 
-    invariant raised == chosen[..done].flat_map(each => alarms.find(cavity, each, baseline, series))
-
     raised.append(alarms.find(cavity, rule, baseline, series))
   }
 

@@ -13,16 +13,18 @@ proof fn compare_by_squares(offset: Ratio, k: Ratio, sd: Ratio, variance: Ratio)
   left_squared = offset.top * offset.top * (k.bottom * k.bottom * variance.bottom)
   right_squared = k.top * k.top * variance.top * (offset.bottom * offset.bottom)
   scale = sd.bottom * sd.bottom
+
+  // Each side of the squared comparison is a side of the plain one, squared and scaled.
   prove left * left * variance.bottom == left_squared * scale
   big.multiply_both_sides(
     k.top * k.top * offset.bottom * offset.bottom,
     sd.top * sd.top * variance.bottom,
     variance.top * scale,
   )
+
+  // On the right, that's because sd² is the variance.
   prove right * right * variance.bottom == right_squared * scale
-  scaling_keeps_order(left * left, right * right, variance.bottom)
   scaling_keeps_order(left_squared, right_squared, scale)
-  scaling_keeps_order(offset.top, 0, k.bottom * sd.bottom)
   squaring_keeps_order(left, right)
 }
 
