@@ -104,9 +104,10 @@ fn baseline_status(frozen: Mold) -> Status {
 
 fn drift_status(findings: Findings) -> Status {
   claim (result.exit_code == 0) == every _, finding in findings { finding.verdict is :in_control }
-  claim (result.exit_code == 1) == any _, finding in findings { finding.verdict is :drifting(_) }
+  claim (result.exit_code == 1)
+    == any _, finding in findings { finding.verdict is :out_of_control(_) }
 
-  if findings.any((_, finding) => finding.verdict is :drifting(_)) { return :alarm }
+  if findings.any((_, finding) => finding.verdict is :out_of_control(_)) { return :alarm }
   if findings.all((_, finding) => finding.verdict is :in_control) { :fine } else { :incomplete }
 }
 

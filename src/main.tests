@@ -148,7 +148,7 @@ test "an alarm names the cavity, the rule and the readings" with scenarios {
 
         cavity  earlier  later  verdict
         A             1      1  in control
-        B             0      6  DRIFTING: 3 alarms, starting at shot 6
+        B             0      6  OUT OF CONTROL: 3 alarms, starting at shot 6
 
         """,
     }

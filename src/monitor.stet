@@ -7,7 +7,7 @@ import ./rules { Rule }
 
 pub type Verdict =
   | in_control
-  | drifting(alarms: List<Alarm>)  // in the order that they were raised
+  | out_of_control(alarms: List<Alarm>)  // in the order that they were raised
   | no_baseline
   | no_later_readings
 
@@ -39,7 +39,7 @@ pub fn check(frozen: Mold, measured: Measured, chosen: [Rule]) -> Findings {
 pub fn judge(frozen: Mold, cavity: Str, series: [Reading], chosen: [Rule]) -> Finding {
   spec judged = series.filter(reading => reading.shot > frozen.stretch.last)
   claim if frozen.cavities.get(cavity) is some(known) and known.baseline is :usable(baseline) {
-    (result.verdict is :drifting(_)) == has_pattern(chosen, baseline, judged)
+    (result.verdict is :out_of_control(_)) == has_pattern(chosen, baseline, judged)
       and result.verdict == apply_rules(cavity, baseline, judged, chosen)
   } else {
     result.verdict is :no_baseline
@@ -61,9 +61,9 @@ pub fn judge(frozen: Mold, cavity: Str, series: [Reading], chosen: [Rule]) -> Fi
 }
 
 fn apply_rules(cavity: Str, baseline: Baseline, series: [Reading], chosen: [Rule]) -> Verdict {
-  claim (result is :drifting(_)) == has_pattern(chosen, baseline, series)
+  claim (result is :out_of_control(_)) == has_pattern(chosen, baseline, series)
   claim if result is :in_control { series.size > 0 }
-  claim if result is :drifting(all) {
+  claim if result is :out_of_control(all) {
     is_permutation(all, chosen.flat_map(rule => alarms.find(cavity, rule, baseline, series)))
   }
 
@@ -77,5 +77,5 @@ fn apply_rules(cavity: Str, baseline: Baseline, series: [Reading], chosen: [Rule
 
   if raised.is_empty() { return :in_control }
   raised.sort_by_int(alarm => alarm.shot)
-  :drifting(raised)
+  :out_of_control(raised)
 }

@@ -9,7 +9,7 @@ fn findings_for(more_rows: Str, patterns: [Text] = []) -> Findings {
 }
 
 fn alarms_of(finding: Finding?) -> List<Text> {
-  :drifting(raised) = (finding?.verdict else return []) else return []
+  :out_of_control(raised) = (finding?.verdict else return []) else return []
   raised.map(alarm => "{alarm.cavity} at {alarm.shot}: {alarm.rule}")
 }
 
@@ -132,7 +132,7 @@ test "alarms match a plain model" (extra: List<Value>, later: List<Value>, patte
   patterns.push_unique(pattern)
   expected = patterns.flat_map(each => model_alarms(each, base, later)).sorted_by(each => each.shot)
   match finding.verdict {
-    :drifting(raised) => expect raised.map(alarm => ModelAlarm {
+    :out_of_control(raised) => expect raised.map(alarm => ModelAlarm {
       shot: alarm.shot,
       shots: alarm.readings.map(reading => reading.shot),
     }) == expected

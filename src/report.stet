@@ -88,7 +88,7 @@ pub fn drift(frozen: Mold, findings: Findings) -> Text {
   var text = "{heading(frozen)}. Only later shots are judged.\n\n"
   var rows: List<List<Text>> = [["cavity", "earlier", "later", "verdict"]]
   for name, finding in findings {
-    if finding.verdict is :drifting(raised) {
+    if finding.verdict is :out_of_control(raised) {
       cavity = frozen.cavities.get(name) else panic("a cavity with alarms has been frozen")
       for alarm in raised { text.add(alarm_lines(cavity, alarm)) }
       text.add("\n")
@@ -118,8 +118,7 @@ fn alarm_lines(cavity: Cavity, alarm: Alarm) -> Text {
 fn verdict_words(frozen: Mold, name: Str, finding: Finding) -> Text {
   match finding.verdict {
     :in_control => "in control"
-    :drifting(raised) =>
-      "DRIFTING: {raised.size.with_noun("alarm", "alarms")}, starting at shot {raised[0].shot}"
+    :out_of_control(raised) => "OUT OF CONTROL: {raised.size.with_noun("alarm", "alarms")}, starting at shot {raised[0].shot}"
     :no_later_readings => "NOT JUDGED: no readings after shot {frozen.stretch.last}"
     :no_baseline => if frozen.cavities.get(name) is some(cavity) {
       "NOT JUDGED: {why_unusable(frozen, cavity)}"

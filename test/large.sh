@@ -20,4 +20,4 @@ code=0
 "$PROGRAM" check base.json readings.csv > out || code=$?
 test "$code" = 1
 test "$(grep -c 'in control$' out)" = 31
-grep -q '^17 .* DRIFTING: 670 alarms, starting at shot 15001$' out
+grep -q '^17 .* OUT OF CONTROL: 670 alarms, starting at shot 15001$' out
