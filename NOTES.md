@@ -15,3 +15,24 @@
 5. Every alarm names the cavity, the rule and the readings behind it.
 6. A cavity that couldn't be judged is never reported as being in control.
 7. A capability index never looks better than it is.
+
+## Other rules
+- Columns are found by name, in any case and order, and others are ignored. Spaces around a cell are
+  dropped. The file has to be UTF-8, with commas between cells and a point in decimals.
+- A shot is a whole number from 0, and gives the order of production. Rows may come in any order.
+- One bad row refuses the whole file. So does a blank value, an exponent such as 1e-3, or a second
+  reading for the same cavity and shot.
+- Cavities are told apart by their exact names, so `1` isn't `01`. They're listed in the order that
+  the frozen readings first named them, and then come any new ones.
+- The stretch includes both of its ends, and can't end after the last shot in the readings.
+- `freeze` refuses a file name that's taken. It saves nothing if no cavity is usable, and otherwise
+  saves them all, with the reason for each one that isn't.
+- `check` judges only shots after the stretch, and counts the rest as `earlier`. So shot numbers have
+  to keep rising after the stretch, even if the machine's counter is reset.
+- `check` remembers nothing between runs, so a pattern is only found within one file.
+- "In a row" counts a cavity's readings, so a shot that wasn't measured doesn't end a run.
+- "2 of 3" is raised by a reading that counts, as soon as there are two, even with no third yet.
+- Overlapping matches of one rule make one alarm, which gives the shot that first completed it.
+- A cavity that isn't in the baseline, or has no later readings, is `NOT JUDGED`.
+- Means, deviations and limits are printed with two more places than the baseline's readings have.
+- `capability` has no target, so a low index doesn't change its exit code.
