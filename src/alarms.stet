@@ -1,6 +1,6 @@
 // Applies one rule to one cavity's readings.
 import ./baseline { Baseline }
-import ./readings { Reading, Shot }
+import ./readings { Reading, Series, Shot }
 import ./rules { Rule }
 import ./runs { Run, Window }
 
@@ -33,13 +33,15 @@ pub spec fn completes(rule: Rule, baseline: Baseline, series: [Reading], at: Int
   window_of(rule).is_met_at(marks_of(rule, baseline, series), at)
 }
 
-pub fn find(cavity: Str, rule: Rule, baseline: Baseline, series: [Reading]) -> List<Alarm> {
+pub fn find(cavity: Str, rule: Rule, baseline: Baseline, series: Series) -> List<Alarm> {
+  spec readings = series.readings
+
   // No pattern is missed, and nor is any reading that counts toward it.
-  claim every at in 0..series.size {
-    if completes(rule, baseline, series, at) {
+  claim every at in 0..readings.size {
+    if completes(rule, baseline, readings, at) {
       any alarm in result {
         every i in window_of(rule).start_for(at)..=at {
-          if counts(rule, baseline, series, i) { alarm.readings.has(series[i]) }
+          if counts(rule, baseline, readings, i) { alarm.readings.has(readings[i]) }
         }
       }
     }
@@ -47,8 +49,8 @@ pub fn find(cavity: Str, rule: Rule, baseline: Baseline, series: [Reading]) -> L
 
   // No alarm is false, or is put down to another cavity or rule.
   claim every alarm in result {
-    alarm.cavity == cavity and alarm.rule == rule and any at in 0..series.size {
-      series[at].shot == alarm.shot and completes(rule, baseline, series, at)
+    alarm.cavity == cavity and alarm.rule == rule and any at in 0..readings.size {
+      readings[at].shot == alarm.shot and completes(rule, baseline, readings, at)
     }
   }
 
@@ -59,12 +61,12 @@ pub fn find(cavity: Str, rule: Rule, baseline: Baseline, series: [Reading]) -> L
     }
   }
 
-  marks = mark(rule, baseline, series)
+  marks = mark(rule, baseline, series.readings)
   window_of(rule).find_runs(marks).map(run => Alarm {
     cavity,
     rule,
-    shot: series[run.raised].shot,
-    readings: evidence(rule, series, marks, run),
+    shot: series.readings[run.raised].shot,
+    readings: evidence(rule, series.readings, marks, run),
   })
 }
 

@@ -8,7 +8,7 @@ fn alarms_for(pattern: Str, values: Str) -> List<Text> {
   for at, value in numbers(values) { series.push(Reading { shot: at + 1, value }) }
   standard = Baseline { mean: Fraction.of(0), variance: Fraction.of(1) }
   rules.rule_set([pattern])[2..]
-    .flat_map(rule => find("A", rule, standard, series))
+    .flat_map(rule => find("A", rule, standard, Series.of("A", series)))
     .map(alarm => "{alarm.shot}: {alarm.readings.map(each => each.shot)}")
 }
 

@@ -65,19 +65,19 @@ pub fn freeze(measured: Measured, stretch: Stretch, min_readings: MinReadings) -
   // Every cavity is frozen, and from its own readings.
   claim if succeeds {
     result.stretch == stretch and every name, series in measured {
-      result.cavities.get(name) == freeze_cavity(series, stretch, min_readings)
+      result.cavities.get(name) == freeze_cavity(series.readings, stretch, min_readings)
     }
   }
 
   // Only shots after the stretch are ever judged, so a stretch that reached into the future would
   // hide the shots up to its end.
   last_shot =
-    measured.filter_map((_, series) => series.last()?.shot).max() else fail FreezeError.no_readings
+    measured.filter_map((_, series) => series.last_shot()).max() else fail FreezeError.no_readings
   if last_shot < stretch.last { fail FreezeError.ends_early(last_shot) }
 
   var cavities = Map<Text, Cavity>()
   for name, series in measured {
-    cavities[name] = freeze_cavity(series, stretch, min_readings)
+    cavities[name] = freeze_cavity(series.readings, stretch, min_readings)
   }
 
   Mold { stretch, min_readings, cavities }

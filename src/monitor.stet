@@ -2,7 +2,7 @@
 import ./alarms { Alarm, completes }
 import ./baseline { Baseline }
 import ./mold { Mold }
-import ./readings { Measured, Reading }
+import ./readings { Measured, Reading, Series }
 import ./rules { Rule }
 
 pub type Verdict =
@@ -26,51 +26,55 @@ pub spec fn has_pattern(chosen: [Rule], baseline: Baseline, series: [Reading]) -
 pub fn check(frozen: Mold, measured: Measured, chosen: [Rule]) -> Findings {
   claim every name, series in measured { result.get(name) == judge(frozen, name, series, chosen) }
   claim every name, _ in frozen.cavities {
-    measured.has(name) or result.get(name) == judge(frozen, name, [], chosen)
+    measured.has(name) or result.get(name) == judge(frozen, name, Series.empty(), chosen)
   }
 
   var findings = Findings()
-  for name, _ in frozen.cavities { findings[name] = judge(frozen, name, [], chosen) }
+  for name, _ in frozen.cavities { findings[name] = judge(frozen, name, Series.empty(), chosen) }
 
   for name, series in measured { findings[name] = judge(frozen, name, series, chosen) }
   findings
 }
 
-pub fn judge(frozen: Mold, cavity: Str, series: [Reading], chosen: [Rule]) -> Finding {
-  spec judged = series.filter(reading => reading.shot > frozen.stretch.last)
+pub fn judge(frozen: Mold, cavity: Str, series: Series, chosen: [Rule]) -> Finding {
+  spec judged = series.readings.filter(reading => reading.shot > frozen.stretch.last)
   claim if frozen.cavities.get(cavity) is some(known) and known.baseline is :usable(baseline) {
     (result.verdict is :out_of_control(_)) == has_pattern(chosen, baseline, judged)
-      and result.verdict == apply_rules(cavity, baseline, judged, chosen)
+      and result.verdict == apply_rules(cavity, baseline, series.after(frozen.stretch.last), chosen)
   } else {
     result.verdict is :no_baseline
   }
 
   // A cavity is never passed without having been looked at.
   claim if result.verdict is :in_control {
-    any reading in series { reading.shot > frozen.stretch.last }
+    any reading in series.readings { reading.shot > frozen.stretch.last }
   }
 
-  later = series.filter(reading => reading.shot > frozen.stretch.last)
+  later = series.after(frozen.stretch.last)
   verdict = if frozen.cavities.get(cavity) is some(known) and known.baseline is :usable(baseline) {
     apply_rules(cavity, baseline, later, chosen)
   } else {
     Verdict.no_baseline
   }
 
-  Finding { earlier: series.size - later.size, later: later.size, verdict }
+  Finding {
+    earlier: series.readings.size - later.readings.size,
+    later: later.readings.size,
+    verdict,
+  }
 }
 
-fn apply_rules(cavity: Str, baseline: Baseline, series: [Reading], chosen: [Rule]) -> Verdict {
-  claim (result is :out_of_control(_)) == has_pattern(chosen, baseline, series)
-  claim if result is :in_control { series.size > 0 }
+fn apply_rules(cavity: Str, baseline: Baseline, series: Series, chosen: [Rule]) -> Verdict {
+  claim (result is :out_of_control(_)) == has_pattern(chosen, baseline, series.readings)
+  claim if result is :in_control { series.readings.size > 0 }
   claim if result is :out_of_control(all) {
     is_permutation(all, chosen.flat_map(rule => alarms.find(cavity, rule, baseline, series)))
   }
 
-  if series.is_empty() { return :no_later_readings }
+  if series.readings.is_empty() { return :no_later_readings }
   var raised = List<Alarm>()
   for done, rule in chosen {
-    invariant raised.is_empty() == not has_pattern(chosen[..done], baseline, series)
+    invariant raised.is_empty() == not has_pattern(chosen[..done], baseline, series.readings)
 
     raised.append(alarms.find(cavity, rule, baseline, series))
   }

@@ -7,8 +7,14 @@ pub type Shot = Int where it >= 0
 
 pub data Reading { shot: Shot, value: Number }
 
-// Each cavity's readings, in the order that its parts were made.
-pub type Measured = Map<Text, List<Reading>>
+// One cavity's readings. All that's said of readings "in a row" rests on their order.
+pub type Series { pub readonly readings: List<Reading> }
+  // They're in the order that the parts were made, and no shot has two.
+  claim every later in 0..@readings.size {
+    every earlier in 0..later { @readings[earlier].shot < @readings[later].shot }
+  }
+
+pub type Measured = Map<Text, Series>
 
 pub type InputError =
   | missing_column(name: Text)
@@ -27,6 +33,43 @@ pub InputError is Shown {
       :repeated_shot(cavity, shot) => "cavity {cavity} has more than one reading for shot {shot}"
     }
   }
+}
+
+pub fn Series.empty() -> Series { Series { readings: [] } }
+
+// Sorts a cavity's readings by shot.
+pub fn Series.of(cavity: Str, take readings: List<Reading>) -> Series {
+  claim if succeeds { is_permutation(result.readings, old readings) }
+  claim succeeds == has_distinct_shots(old readings)
+
+  readings.sort_by_int(reading => reading.shot)
+  for i in 1..readings.size {
+    shot = readings[i].shot
+    if shot == readings[i - 1].shot { fail InputError.repeated_shot(cavity, shot) }
+  }
+
+  Series { readings }
+}
+
+pub spec fn has_distinct_shots(readings: [Reading]) -> Bool {
+  every j in 0..readings.size {
+    every i in 0..j { readings[i].shot != readings[j].shot }
+  }
+}
+
+pub fn Series.after(self, shot: Shot) -> Series {
+  claim result.readings == @readings.filter(reading => reading.shot > shot)
+
+  Series { readings: @readings.filter(reading => reading.shot > shot) }
+}
+
+pub fn Series.last_shot(self) -> Shot? {
+  claim every reading in @readings { result is some(last) and reading.shot <= last }
+  claim if result is some(last) {
+    any reading in @readings { reading.shot == last }
+  }
+
+  @readings.last()?.shot
 }
 
 // Returns the cavities in the order that the text first names them.
@@ -49,8 +92,9 @@ pub fn parse(text: Str) -> Measured {
     by_cavity.get_or_insert(cavity, []).push(Reading { shot, value })
   }
 
-  for cavity, edit series in by_cavity { sort_by_shot(cavity, edit series) }
-  by_cavity
+  var measured = Measured()
+  for cavity, readings in take by_cavity { measured[cavity] = Series.of(cavity, readings) }
+  measured
 }
 
 fn find_column(names: [Text], name: Str) -> Size {
@@ -58,11 +102,3 @@ fn find_column(names: [Text], name: Str) -> Size {
 }
 
 fn parse_shot(text: Str) -> Shot? { Shot.of(try text.to_int()) }
-
-fn sort_by_shot(cavity: Str, edit readings: List<Reading>) {
-  readings.sort_by_int(reading => reading.shot)
-  for i in 1..readings.size {
-    shot = readings[i].shot
-    if shot == readings[i - 1].shot { fail InputError.repeated_shot(cavity, shot) }
-  }
-}

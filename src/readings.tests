@@ -1,6 +1,6 @@
 fn summary(text: Str) -> List<Text> {
   parse(text).map((cavity, series) => {
-    "{cavity}: {series.map(each => "{each.shot}={each.value}").join(" ")}"
+    "{cavity}: {series.readings.map(each => "{each.shot}={each.value}").join(" ")}"
   })
 }
 
@@ -36,4 +36,10 @@ test "a cavity can't have two readings for one shot, even equal ones" {
     "A",
     1,
   )
+}
+
+test "a series is in the order of its shots, and not of their digits" {
+  expect summary("shot,cavity,value\n{Int.max_value()},A,1\n10,A,2\n0,A,3\n09,A,4\n")
+    == ["A: 0=3 9=4 10=2 {Int.max_value()}=1"]
+  expect parse("shot,cavity,value\n7,A,1\n+07,A,2\n") fails InputError.repeated_shot("A", 7)
 }
