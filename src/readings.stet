@@ -72,24 +72,82 @@ pub fn Series.last_shot(self) -> Shot? {
   @readings.last()?.shot
 }
 
+// Where a row has each of its cells.
+data Columns { shot: Size, cavity: Size, value: Size }
+
+spec fn Columns.fit(self, names: [Text]) -> Bool {
+  names.get(@shot) == "shot" and names.get(@cavity) == "cavity" and names.get(@value) == "value"
+}
+
+data Row { cavity: Str, reading: Reading }
+
+// The readings in these rows that name the cavity.
+spec fn readings_of(cavity: Str, rows: [CallOf<read_row>]) -> [Reading] {
+  rows.flat_map(call => if call.result is some(some(row)) and row.cavity == cavity {
+    [row.reading]
+  } else {
+    []
+  })
+}
+
 // Returns the cavities in the order that the text first names them.
 pub fn parse(text: Str) -> Measured {
+  // Each row's reading reaches the cavity that it names, once, and a cavity has no others.
+  claim if succeeds {
+    every cavity: Text {
+      if result.get(cavity) is some(series) {
+        is_permutation(series.readings, readings_of(cavity, read_row.calls))
+      } else {
+        readings_of(cavity, read_row.calls).is_empty()
+      }
+    }
+  }
+
   var rows = csv.named_reader(text, ',')
   rows.rename_columns(name => name.trim().lower_ascii())
-  shot_column = find_column(rows.names, "shot")
-  cavity_column = find_column(rows.names, "cavity")
-  value_column = find_column(rows.names, "value")
+  sort_each(group_by_cavity(rows))
+}
 
+fn group_by_cavity(take rows: csv.Reader) -> Map<Text, List<Reading>> {
+  claim if succeeds {
+    every cavity: Text {
+      (result.get(cavity) else []) == readings_of(cavity, read_row.calls)
+    }
+  }
+
+  // Every row is read, once, by the header's columns.
+  claim before read_row(cells, columns, _) {
+    last csv.Reader.next(reader) returned true and cells == reader.row and columns.fit(reader.names)
+  }
+
+  claim if succeeds {
+    last csv.Reader.next returned false and read_row.calls.size == csv.Reader.next.calls.size - 1
+  }
+
+  columns = find_columns(rows.names)
   var by_cavity = Map<Text, List<Reading>>()
   while rows.next() {
-    // A spreadsheet saves a blank row as a row of empty cells.
-    if rows.row.all(cell => cell.is_blank()) { continue }
+    invariant read_row.calls.size == csv.Reader.next.calls.size
+    invariant every cavity: Text {
+      (by_cavity.get(cavity) else []) == readings_of(cavity, read_row.calls)
+    }
 
-    shot = parse_shot(rows.row[shot_column].trim()) else fail InputError.bad_shot(rows.line)
-    cavity = rows.row[cavity_column].trim()
-    if cavity.is_empty() { fail InputError.blank_cavity(rows.line) }
-    value = Number.read(rows.row[value_column].trim()) else fail InputError.bad_value(rows.line)
-    by_cavity.get_or_insert(cavity, []).push(Reading { shot, value })
+    row = read_row(rows.row, columns, rows.line) else continue
+    by_cavity.get_or_insert(row.cavity, []).push(row.reading)
+  }
+
+  by_cavity
+}
+
+fn sort_each(take by_cavity: Map<Text, List<Reading>>) -> Measured {
+  claim if succeeds {
+    every cavity: Text {
+      if (old by_cavity).get(cavity) is some(readings) {
+        result.get(cavity) is some(series) and is_permutation(series.readings, readings)
+      } else {
+        not result.has(cavity)
+      }
+    }
   }
 
   var measured = Measured()
@@ -97,8 +155,39 @@ pub fn parse(text: Str) -> Measured {
   measured
 }
 
+fn find_columns(names: [Text]) -> Columns {
+  claim if succeeds { result.fit(names) }
+
+  Columns {
+    shot: find_column(names, "shot"),
+    cavity: find_column(names, "cavity"),
+    value: find_column(names, "value"),
+  }
+}
+
 fn find_column(names: [Text], name: Str) -> Size {
   names.find_where(each => each == name) else fail InputError.missing_column(name)
+}
+
+// Returns none for a blank row, which a spreadsheet saves as a row of empty cells.
+fn read_row(cells: [Text], columns: Columns, line: Size) -> Row? {
+  claim if succeeds {
+    if result is some(row) {
+      row.cavity == cells[columns.cavity].trim()
+        and parsed_int(cells[columns.shot].trim()) == row.reading.shot
+        and Number.read(cells[columns.value].trim()) == row.reading.value
+    } else {
+      every cell in cells { cell.is_blank() }
+    }
+  }
+
+  if cells.all(cell => cell.is_blank()) { return none }
+
+  shot = parse_shot(cells[columns.shot].trim()) else fail InputError.bad_shot(line)
+  cavity = cells[columns.cavity].trim()
+  if cavity.is_empty() { fail InputError.blank_cavity(line) }
+  value = Number.read(cells[columns.value].trim()) else fail InputError.bad_value(line)
+  Row { cavity, reading: Reading { shot, value } }
 }
 
 fn parse_shot(text: Str) -> Shot? { Shot.of(try text.to_int()) }

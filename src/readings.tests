@@ -43,3 +43,32 @@ test "a series is in the order of its shots, and not of their digits" {
     == ["A: 0=3 9=4 10=2 {Int.max_value()}=1"]
   expect parse("shot,cavity,value\n7,A,1\n+07,A,2\n") fails InputError.repeated_shot("A", 7)
 }
+
+// Names that a careless comparison would take for one another.
+table Name  | text: Str {
+  one       | "1"
+  zero_one  | "01"
+  capital_a | "A"
+  small_a   | "a"
+}
+
+type FewShots = Int where 0 <= it <= 40
+
+test "each row reaches its own cavity, and no other" (rows: List<(Name, FewShots)>) {
+  var distinct = List<(Name, FewShots)>()
+  for row in rows { distinct.push_unique(row) }
+
+  // Each row's value is its position in the file.
+  var text = "value,shot,cavity\n", names = List<Name>()
+  for at, (name, shot) in distinct {
+    text.add("{at},{shot},{name.text}\n")
+    names.push_unique(name)
+  }
+
+  expect summary(text) == names.map(name => {
+    own = List
+      .filled_by(41, shot => shot)
+      .filter_map(shot => distinct.find((name, shot)).map(at => "{shot}={at}"))
+    "{name.text}: {own.join(" ")}"
+  })
+}
