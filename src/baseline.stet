@@ -45,6 +45,7 @@ pub spec fn varies(values: [Number]) -> Bool {
 
 pub fn most_places(values: [Number]) -> Size {
   claim every value in values { value.places <= result }
+  claim result == 0 or any value in values { value.places == result }
 
   var most: Size = 0
   for value in values { most = max(most, value.places) }

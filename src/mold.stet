@@ -28,6 +28,12 @@ pub FreezeError is Shown {
 }
 
 pub fn Stretch.values(self, readings: [Reading]) -> List<Number> {
+  // Each value is there as many times as it was read in the stretch, so none has too much weight.
+  claim every value: Number {
+    result.count_of(value)
+      == readings.count(reading => @first <= reading.shot <= @last and reading.value == value)
+  }
+
   claim every reading in readings {
     if @first <= reading.shot <= @last { result.has(reading.value) }
   }
@@ -39,6 +45,8 @@ pub fn Stretch.values(self, readings: [Reading]) -> List<Number> {
 
 pub fn freeze_cavity(readings: [Reading], stretch: Stretch, min_readings: MinReadings) -> Cavity {
   claim result.baseline == estimate(stretch.values(readings), min_readings)
+  claim result.count == stretch.values(readings).size
+  claim result.places == most_places(stretch.values(readings))
 
   values = stretch.values(readings)
   Cavity {
@@ -67,6 +75,16 @@ pub fn freeze(measured: Measured, stretch: Stretch, min_readings: MinReadings) -
     result.stretch == stretch and every name, series in measured {
       result.cavities.get(name) == freeze_cavity(series.readings, stretch, min_readings)
     }
+  }
+
+  // No other cavity is made up.
+  claim if succeeds {
+    result.min_readings == min_readings and every name, _ in result.cavities { measured.has(name) }
+  }
+
+  // It's refused just when no reading is as late as the stretch's end.
+  claim succeeds == any _, series in measured {
+    any reading in series.readings { reading.shot >= stretch.last }
   }
 
   // Only shots after the stretch are ever judged, so a stretch that reached into the future would

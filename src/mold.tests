@@ -28,6 +28,13 @@ test "each cavity is frozen from its own readings in the stretch, including both
   expect cavities.get("D") == Cavity { count: 0, places: 0, baseline: :too_short }
 }
 
+test "a value that's read twice counts twice" {
+  cavity = frozen("shot,cavity,value\n2,A,1\n3,A,1\n4,A,2\n").cavities.get("A")
+  expect cavity is some(Cavity { count: 3, baseline: :usable(a), .. })
+    and a.mean.compare(Fraction.of(4, 3)) == 0
+    and a.variance.compare(Fraction.of(1, 3)) == 0
+}
+
 test "a stretch can't end after the readings do" {
   expect frozen(measured, last: 5).stretch.last == 5
   expect frozen(measured, last: 6) fails FreezeError.ends_early(5)
