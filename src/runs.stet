@@ -27,9 +27,26 @@ pub spec fn Run.is_real(self, window: Window, marks: [Bool]) -> Bool {
     and window.is_met_at(marks, @end)
 }
 
+// Whether the window that ends at `at` takes in the end of an earlier one that was met.
+pub spec fn Window.carries_on_at(self, marks: [Bool], at: Int) -> Bool {
+  any earlier in @start_for(at)..at { @is_met_at(marks, earlier) }
+}
+
+// Whether this is all of one run, and nothing of another.
+pub spec fn Run.is_whole(self, window: Window, marks: [Bool]) -> Bool {
+  @is_real(window, marks)
+    and not window.carries_on_at(marks, @raised)
+    and every at in @raised + 1..marks.size {
+      if window.is_met_at(marks, at) {
+        if at <= @end { window.carries_on_at(marks, at) } else { window.start_for(at) > @end }
+      }
+    }
+}
+
 // Windows that are met and overlap make one run, so a long drift is reported once.
 pub fn Window.find_runs(self, marks: [Bool]) -> List<Run> {
-  claim every run in result { run.is_real(self, marks) }
+  claim every run in result { run.is_whole(self, marks) }
+  claim every i in 1..result.size { result[i - 1].end < result[i].start }
   claim every at in 0..marks.size {
     if @is_met_at(marks, at) {
       any run in result { run.includes_window(self, at) }
@@ -41,6 +58,21 @@ pub fn Window.find_runs(self, marks: [Bool]) -> List<Run> {
   for done, at in positions {
     invariant every run in runs { run.is_real(self, marks) }
     invariant every run in runs { done > 0 and run.end <= positions[done - 1] }
+    invariant done == 0 or runs.last()?.end == positions[done - 1]
+    invariant every i in 1..runs.size { runs[i - 1].end < runs[i].start }
+    invariant every run in runs { not @carries_on_at(marks, run.raised) }
+    invariant every run in runs {
+      every i in 0..done {
+        if positions[i] > run.raised {
+          if positions[i] <= run.end {
+            @carries_on_at(marks, positions[i])
+          } else {
+            @start_for(positions[i]) > run.end
+          }
+        }
+      }
+    }
+
     invariant every i in 0..done {
       any run in runs { run.includes_window(self, positions[i]) }
     }
@@ -62,7 +94,9 @@ fn Window.met_positions(self, marks: [Bool]) -> List<Size> {
     if @is_met_at(marks, at) { result.has(at) }
   }
 
-  claim result.is_sorted()
+  claim every j in 0..result.size {
+    every i in 0..j { result[i] < result[j] }
+  }
 
   var positions = List<Size>(), count = 0
   for at, mark in marks {
