@@ -33,6 +33,24 @@ pub spec fn completes(rule: Rule, baseline: Baseline, series: [Reading], at: Int
   window_of(rule).is_met_at(marks_of(rule, baseline, series), at)
 }
 
+// Whether `behind` is just the run's marked readings, in order. A trend's also has the reading that
+// it started from.
+pub spec fn is_evidence(
+  behind: [Reading],
+  rule: Rule,
+  series: [Reading],
+  marks: [Bool],
+  run: Run,
+) -> Bool {
+  run.start <= run.end < series.size
+    and marks.size == series.size
+    and if rule is :trend(_, _) {
+      run.start > 0 and behind == series[run.start - 1..run.end + 1]
+    } else {
+      behind == range_list(run.start, run.end + 1).filter(at => marks[at]).map(at => series[at])
+    }
+}
+
 pub fn find(cavity: Str, rule: Rule, baseline: Baseline, series: Series) -> List<Alarm> {
   spec readings = series.readings
 
@@ -53,6 +71,18 @@ pub fn find(cavity: Str, rule: Rule, baseline: Baseline, series: Series) -> List
       readings[at].shot == alarm.shot and completes(rule, baseline, readings, at)
     }
   }
+
+  // An alarm is about one whole run. It has the shot that raised it, and just that run's readings.
+  claim every alarm in result {
+    any run: Run {
+      run.is_whole(window_of(rule), marks_of(rule, baseline, readings))
+        and alarm.shot == readings[run.raised].shot
+        and is_evidence(alarm.readings, rule, readings, marks_of(rule, baseline, readings), run)
+    }
+  }
+
+  // No run is reported twice.
+  claim every i in 1..result.size { result[i - 1].shot < result[i].shot }
 
   // No reading that's on a limit, or inside it, is ever blamed for passing it.
   claim if rule is :beyond(_, limit) {
@@ -88,6 +118,9 @@ fn mark(rule: Rule, baseline: Baseline, series: [Reading]) -> List<Bool> {
 // Returns the marked readings of a run, after the one that a trend started from.
 fn evidence(rule: Rule, series: [Reading], marks: [Bool], run: Run) -> List<Reading> {
   require marks.size == series.size
+  proved require run.is_whole(window_of(rule), marks)
+  proved require if rule is :trend(_, _) { not marks[0] }
+  claim is_evidence(result, rule, series, marks, run)
   claim every at in run.start..=run.end {
     if marks[at] { result.has(series[at]) }
   }
@@ -98,9 +131,22 @@ fn evidence(rule: Rule, series: [Reading], marks: [Bool], run: Run) -> List<Read
     }
   }
 
+  prove if rule is :trend(_, _) {
+    every at in run.start..=run.end { marks[at] }
+  } by {
+    runs.a_run_in_a_row_has_no_gaps(window_of(rule), marks, run)
+  }
+
   var behind = List<Reading>()
   if rule is :trend(_, _) { behind.push(series[run.start - 1]) }
   for at in run.start..run.end + 1 {
+    invariant behind
+      == if rule is :trend(_, _) {
+        series[run.start - 1..at]
+      } else {
+        range_list(run.start, at).filter(i => marks[i]).map(i => series[i])
+      }
+
     if marks[at] { behind.push(series[at]) }
   }
 

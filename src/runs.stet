@@ -1,4 +1,5 @@
 // Finds runs in a row of marks, where a mark says that a reading counts toward a rule.
+part proofs/runs
 
 // "At least `needed` of `size` in a row."
 pub data Window { needed: Int, size: Int } where 1 <= needed <= size
@@ -41,6 +42,20 @@ pub spec fn Run.is_whole(self, window: Window, marks: [Bool]) -> Bool {
         if at <= @end { window.carries_on_at(marks, at) } else { window.start_for(at) > @end }
       }
     }
+}
+
+pub proof fn a_full_window_has_no_gaps(window: Window, marks: [Bool], at: Int) {
+  require window.needed == window.size, 0 <= at < marks.size
+  claim window.is_met_at(marks, at)
+    == (at + 1 >= window.size and every i in at + 1 - window.size..=at { marks[i] })
+}
+
+pub proof fn a_run_in_a_row_has_no_gaps(window: Window, marks: [Bool], run: Run) {
+  require window.needed == window.size, run.is_whole(window, marks)
+  claim run.end + 1 - run.start >= window.size and every at in run.start..=run.end { marks[at] }
+
+  a_full_window_has_no_gaps(window, marks, run.raised)
+  marked_up_to(window, marks, run, run.end)
 }
 
 // Windows that are met and overlap make one run, so a long drift is reported once.

@@ -1,0 +1,19 @@
+// The induction behind `a_run_in_a_row_has_no_gaps`.
+part of runs
+
+proof fn marked_up_to(window: Window, marks: [Bool], run: Run, at: Int) {
+  require window.needed == window.size, run.is_whole(window, marks)
+  require run.raised <= at <= run.end, window.is_met_at(marks, at)
+  claim every i in run.start..=at { marks[i] }
+  decreases at
+
+  a_full_window_has_no_gaps(window, marks, run.raised)
+  a_full_window_has_no_gaps(window, marks, at)
+  prove every earlier in run.raised..at {
+    if window.is_met_at(marks, earlier) {
+      every i in run.start..=earlier { marks[i] }
+    }
+  } by {
+    marked_up_to(window, marks, run, earlier)
+  }
+}
