@@ -1,7 +1,10 @@
 // Applies one rule to one cavity's readings.
+part proofs/alarms
+
 import ./baseline { Baseline }
+import ./limits { Limit }
 import ./readings { Reading, Series, Shot }
-import ./rules { Rule }
+import ./rules { Direction, Rule, TrendLength }
 import ./runs { Run, Window }
 
 // `shot` is the one that first completed the pattern. `readings` goes on for as long as it held.
@@ -31,6 +34,54 @@ pub fn window_of(rule: Rule) -> Window {
 // Whether the reading at `at` completes the rule's pattern.
 pub spec fn completes(rule: Rule, baseline: Baseline, series: [Reading], at: Int) -> Bool {
   window_of(rule).is_met_at(marks_of(rule, baseline, series), at)
+}
+
+// `completes` shares `window_of` with the code, so these two say what it means without that.
+pub proof fn a_trend_is_so_many_readings(
+  length: TrendLength,
+  direction: Direction,
+  baseline: Baseline,
+  series: [Reading],
+  at: Size,
+) {
+  require at < series.size
+  claim completes(:trend(length, direction), baseline, series, at)
+    == (at + 1 >= length and is_trend(series[at + 1 - length..at + 1], direction))
+
+  rule = Rule.trend(length, direction)
+  runs.a_full_window_has_no_gaps(window_of(rule), marks_of(rule, baseline, series), at)
+  if at + 1 >= length {
+    marked_steps_make_a_trend(length, direction, baseline, series, at + 1 - length, at)
+  }
+}
+
+pub proof fn a_zone_counts_the_latest_readings(
+  window: Window,
+  limit: Limit,
+  baseline: Baseline,
+  series: [Reading],
+  at: Size,
+) {
+  require at < series.size
+
+  spec latest = series[max(at + 1 - window.size, 0)..at + 1]
+  claim completes(:beyond(window, limit), baseline, series, at)
+    == (limit.is_passed_by(baseline, series[at].value)
+      and latest.count(reading => limit.is_passed_by(baseline, reading.value)) >= window.needed)
+}
+
+// Whether each reading is higher than the one before it, or each is lower.
+pub spec fn is_trend(readings: [Reading], direction: Direction) -> Bool {
+  every i in 1..readings.size { is_step(readings[i - 1], readings[i], direction) }
+}
+
+pub spec fn is_step(earlier: Reading, later: Reading, direction: Direction) -> Bool {
+  opaque
+
+  match direction {
+    :rising => later.value.ratio().exceeds(earlier.value.ratio())
+    :falling => earlier.value.ratio().exceeds(later.value.ratio())
+  }
 }
 
 // Whether `behind` is just the run's marked readings, in order. A trend's also has the reading that
@@ -91,8 +142,26 @@ pub fn find(cavity: Str, rule: Rule, baseline: Baseline, series: Series) -> List
     }
   }
 
+  // The readings of a trend's alarm show that trend by themselves.
+  claim if rule is :trend(length, direction) {
+    every alarm in result {
+      alarm.readings.size >= length and is_trend(alarm.readings, direction)
+    }
+  }
+
   marks = mark(rule, baseline, series.readings)
-  window_of(rule).find_runs(marks).map(run => Alarm {
+  found = window_of(rule).find_runs(marks)
+  prove if rule is :trend(length, direction) {
+    every run in found {
+      run.start > 0
+        and run.end + 2 - run.start >= length
+        and is_trend(readings[run.start - 1..run.end + 1], direction)
+    }
+  } by {
+    runs_are_trends(rule, baseline, readings, found)
+  }
+
+  found.map(run => Alarm {
     cavity,
     rule,
     shot: series.readings[run.raised].shot,
