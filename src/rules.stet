@@ -52,6 +52,8 @@ pub BadPattern is Shown {
 const default_patterns: List<Text> = ["2 of 3 beyond 2", "4 of 5 beyond 1", "8 same-side"]
 
 pub fn control_rule(side: Side) -> Rule {
+  claim result is :beyond(window, limit) and window.size == 1 and limit == control_limit(side)
+
   :beyond(Window { needed: 1, size: 1 }, control_limit(side))
 }
 
@@ -60,6 +62,23 @@ pub fn control_rule(side: Side) -> Rule {
 pub fn rule_set(patterns: [Text]) -> List<Rule> {
   claim if succeeds {
     result.has(control_rule(:above)) and result.has(control_rule(:below))
+  }
+
+  // No rule that was asked for is dropped, and no other is added.
+  spec asked = if patterns.is_empty() { default_patterns[..] } else { patterns }
+  claim succeeds == every pattern in asked { parse(pattern) is not none }
+  claim if succeeds {
+    every rule: Rule {
+      result.has(rule)
+        == (rule == control_rule(:above)
+          or rule == control_rule(:below)
+          or any pattern in asked { parse(pattern) is some(given) and given.has(rule) })
+    }
+  }
+
+  // No rule is there twice, to raise each of its alarms twice.
+  claim if succeeds {
+    every rule in result { result.count_of(rule) == 1 }
   }
 
   var chosen: List<Rule> = [control_rule(:above), control_rule(:below)]
@@ -72,6 +91,8 @@ pub fn rule_set(patterns: [Text]) -> List<Rule> {
 
 // A pattern that covers both sides, or both directions, gives a rule for each.
 fn parse(pattern: Str) -> List<Rule>? {
+  claim if result is some(given) { given.size > 0 }
+
   words = pattern.words().list()
   match words {
     [length, "rising"] => trends(length, [:rising])

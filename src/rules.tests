@@ -29,6 +29,13 @@ test "a rule that's given twice is checked once" {
     == ["8 in a row above the mean", "8 in a row below the mean"]
 }
 
+test "rules that differ in just one way are all kept" {
+  patterns: List<Text> = [
+    "2 of 3 above 2", "1 of 3 above 2", "2 of 4 above 2", "2 of 3 below 2", "2 of 3 above 0.2",
+  ]
+  expect names(patterns + ["3 rising", "4 rising", "3 falling"]).size == 8
+}
+
 test "a pattern that means nothing is refused" {
   pattern = each(
     "",
