@@ -89,9 +89,42 @@ pub fn rule_set(patterns: [Text]) -> List<Rule> {
   chosen
 }
 
+// Whether these words ask for the rule, as the table in README.md has it.
+spec fn asks_for(words: [[u8]], rule: Rule) -> Bool {
+  match rule {
+    :trend(length, direction) => words.size == 2
+      and parsed_int(words[0]) == length
+      and (words[1] == direction.name or words[1] == "trending")
+    :beyond(window, limit) => if words.size >= 3 and words[1] == "of" {
+      parsed_int(words[0]) == window.needed
+        and parsed_int(words[2]) == window.size
+        and names_limit(words[3..], limit)
+    } else {
+      words.size >= 1
+        and parsed_int(words[0]) == window.needed
+        and window.size == window.needed
+        and names_limit(words[1..], limit)
+    }
+  }
+}
+
+spec fn names_limit(words: [[u8]], limit: Limit) -> Bool {
+  match words {
+    [side] =>
+      (side == limit.side.name or side == "same-side") and Number.read("0") == limit.distance.count
+    [side, distance] => (side == limit.side.name or side == "beyond")
+      and is_utf8(distance)
+      and Number.read(distance) == limit.distance.count
+    else => false
+  }
+}
+
 // A pattern that covers both sides, or both directions, gives a rule for each.
 fn parse(pattern: Str) -> List<Rule>? {
   claim if result is some(given) { given.size > 0 }
+  claim every rule: Rule {
+    (result is some(given) and given.has(rule)) == asks_for(pattern.word_list(), rule)
+  }
 
   words = pattern.words().list()
   match words {
