@@ -1,5 +1,7 @@
 // A line on a control chart, such as the mean plus three deviations. A deviation is a square root,
 // which no decimal can hold, so a line keeps the square and compares squares.
+part proofs/line
+
 import big { Integer }
 import ./fraction { Fraction, Ratio }
 import ./number { Number, power_of_ten }
@@ -23,6 +25,25 @@ pub spec fn Line.position_of(self, x: Ratio) -> Position {
   } else {
     :on
   }
+}
+
+// A higher number is never lower against a line, and only one number is on it.
+pub proof fn positions_keep_order(line: Line, high: Ratio, low: Ratio) {
+  require high.bottom > 0, low.bottom > 0, not low.exceeds(high)
+  claim if line.position_of(low) is :above { line.position_of(high) is :above }
+  claim if line.position_of(high) is :below { line.position_of(low) is :below }
+  claim if high.exceeds(low) {
+    line.position_of(high) is :above or line.position_of(low) is :below
+  }
+
+  center = line.center.ratio()
+  shifting_keeps_order(high, low, center)
+  shifting_keeps_order(low, high, center)
+  signed_squares_keep_order(high.minus(center), low.minus(center))
+  signed_squares_keep_order(low.minus(center), high.minus(center))
+  (upper, lower) = (signed_square_of(high.minus(center)), signed_square_of(low.minus(center)))
+  fraction.order_is_transitive(upper, lower, line.square.ratio())
+  fraction.order_is_transitive(line.square.ratio(), upper, lower)
 }
 
 fn signed_square(x: Fraction) -> Fraction {
@@ -63,9 +84,16 @@ pub fn Line.round_down(self, places: Size) -> Number {
 
 // Returns the lowest number with this many places that isn't below the line.
 pub fn Line.round_up(self, places: Size) -> Number {
+  claim result.places == places
   claim @position_of(result.ratio()) is not :below
+  claim @position_of(Ratio { ..result.ratio(), top: result.units.value() - 1 }) is :below
 
   floor = @round_down(places)
+  proof positions_keep_order(self, floor.ratio(), Ratio {
+    ..floor.ratio(),
+    top: floor.units.value() - 1,
+  })
+
   if @position(floor) is :on { floor } else { floor.step(1) }
 }
 
