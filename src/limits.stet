@@ -4,7 +4,7 @@ part proofs/limits
 import big { Integer }
 import ./baseline { Baseline }
 import ./fraction { Fraction, Ratio }
-import ./line { Line }
+import ./line { Line, positions_keep_order }
 import ./number { Number }
 
 pub type Side = above | below
@@ -40,6 +40,10 @@ pub spec fn Limit.is_passed_by(self, baseline: Baseline, value: Number) -> Bool 
 }
 
 fn Limit.line(self, baseline: Baseline) -> Line {
+  claim every value: Number {
+    @is_passed_by(baseline, value) == is_outside(result, @side, value.ratio())
+  }
+
   k = @distance.count.fraction()
   Line(baseline.mean, if @side is :above { k } else { k.neg() }, baseline.variance)
 }
@@ -64,9 +68,34 @@ pub proof fn squaring_tips_nothing(limit: Limit, baseline: Baseline, value: Numb
   compare_by_squares(offset, limit.distance.count.ratio(), sd.ratio(), baseline.variance.ratio())
 }
 
+// The comparison that a person makes with a printed limit.
+pub spec fn is_past(value: Number, printed: Number, side: Side) -> Bool {
+  if side is :above {
+    value.ratio().exceeds(printed.ratio())
+  } else {
+    printed.ratio().exceeds(value.ratio())
+  }
+}
+
 // Rounds the limit for printing, to the last number that isn't beyond it. So a reading with no more
 // places than that is beyond the printed limit exactly when it's beyond the true one.
 pub fn Limit.rounded(self, baseline: Baseline, places: Size) -> Number {
+  claim result.places == places
+  claim every value: Number {
+    if value.places <= places {
+      @is_passed_by(baseline, value) == is_past(value, result, @side)
+    }
+  }
+
   line = @line(baseline)
-  if @side is :above { line.round_down(places) } else { line.round_up(places) }
+  printed = if @side is :above { line.round_down(places) } else { line.round_up(places) }
+  prove every value: Number {
+    if value.places <= places {
+      @is_passed_by(baseline, value) == is_past(value, printed, @side)
+    }
+  } by {
+    rounding_tips_nothing(line, @side, printed, value)
+  }
+
+  printed
 }

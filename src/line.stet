@@ -74,7 +74,7 @@ pub fn Line.position(self, value: Number) -> Position {
 pub fn Line.round_down(self, places: Size) -> Number {
   claim result.places == places
   claim @position_of(result.ratio()) is not :above
-  claim @position_of(Ratio { ..result.ratio(), top: result.units.value() + 1 }) is :above
+  claim @position_of(result.stepped(1)) is :above
 
   var floor = Number { units: @estimate(places), places }
   while @position(floor) is :above { floor = floor.step(-1) }
@@ -86,13 +86,10 @@ pub fn Line.round_down(self, places: Size) -> Number {
 pub fn Line.round_up(self, places: Size) -> Number {
   claim result.places == places
   claim @position_of(result.ratio()) is not :below
-  claim @position_of(Ratio { ..result.ratio(), top: result.units.value() - 1 }) is :below
+  claim @position_of(result.stepped(-1)) is :below
 
   floor = @round_down(places)
-  proof positions_keep_order(self, floor.ratio(), Ratio {
-    ..floor.ratio(),
-    top: floor.units.value() - 1,
-  })
+  proof positions_keep_order(self, floor.ratio(), floor.stepped(-1))
 
   if @position(floor) is :on { floor } else { floor.step(1) }
 }

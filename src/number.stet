@@ -10,6 +10,25 @@ pub spec fn Number.ratio(self) -> Ratio {
   Ratio { top: @units.value(), bottom: big.power(10, @places) }
 }
 
+// The number with as many places that has `count` more in its last digit.
+pub spec fn Number.stepped(self, count: Int) -> Ratio {
+  Ratio { top: @units.value() + count, bottom: big.power(10, @places) }
+}
+
+// A value with no more places than `mark` can't fall between it and its neighbors.
+pub proof fn none_lies_between(mark: Number, value: Number) {
+  require value.places <= mark.places
+  claim value.ratio().exceeds(mark.ratio()) == not mark.stepped(1).exceeds(value.ratio())
+  claim mark.ratio().exceeds(value.ratio()) == not value.ratio().exceeds(mark.stepped(-1))
+
+  powers_add(value.places, mark.places - value.places)
+}
+
+proof fn powers_add(a: Int, b: Int) {
+  require a >= 0, b >= 0
+  claim big.power(10, a + b) == big.power(10, a) * big.power(10, b)
+}
+
 pub fn power_of_ten(exponent: Size) -> Integer {
   claim result.value() == big.power(10, exponent)
 

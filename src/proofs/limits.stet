@@ -1,4 +1,4 @@
-// The algebra behind `squaring_tips_nothing`.
+// The algebra behind `squaring_tips_nothing` and `Limit.rounded`.
 part of limits
 
 proof fn compare_by_squares(offset: Ratio, k: Ratio, sd: Ratio, variance: Ratio) {
@@ -36,4 +36,33 @@ proof fn squaring_keeps_order(a: Int, b: Int) {
 proof fn scaling_keeps_order(a: Int, b: Int, scale: Int) {
   require scale > 0
   claim (a * scale > b * scale) == (a > b)
+}
+
+spec fn is_outside(line: Line, side: Side, x: Ratio) -> Bool {
+  if side is :above { line.position_of(x) is :above } else { line.position_of(x) is :below }
+}
+
+proof fn rounding_tips_nothing(line: Line, side: Side, printed: Number, value: Number) {
+  spec next = printed.stepped(if side is :above { 1 } else { -1 })
+
+  require value.places <= printed.places
+  require not is_outside(line, side, printed.ratio()), is_outside(line, side, next)
+
+  claim is_outside(line, side, value.ratio()) == is_past(value, printed, side)
+
+  number.none_lies_between(printed, value)
+  x = value.ratio()
+  if side is :above {
+    if is_past(value, printed, side) {
+      positions_keep_order(line, x, next)
+    } else {
+      positions_keep_order(line, printed.ratio(), x)
+    }
+  } else {
+    if is_past(value, printed, side) {
+      positions_keep_order(line, next, x)
+    } else {
+      positions_keep_order(line, x, printed.ratio())
+    }
+  }
 }
