@@ -104,4 +104,8 @@ fn find_variance(values: [Number], places: Size, mean: Fraction) -> Fraction {
   }
 }
 
-pub fn Baseline.deviation(self) -> Line { Line(Fraction.of(0), Fraction.of(1), @variance) }
+pub fn Baseline.deviation(self) -> Line {
+  claim result.center.sign() == 0 and result.square.ratio() == @variance.ratio()
+
+  Line(Fraction.of(0), Fraction.of(1), @variance)
+}

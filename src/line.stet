@@ -61,7 +61,11 @@ pub fn Line.new(center: Fraction, multiple: Fraction, radicand: Fraction) -> Lin
   Line { center, square: signed_square(multiple).mul(radicand) }
 }
 
-pub fn Line.at(height: Fraction) -> Line { Line { center: height, square: Fraction.of(0) } }
+pub fn Line.at(height: Fraction) -> Line {
+  claim result.center == height and result.square.sign() == 0
+
+  Line { center: height, square: Fraction.of(0) }
+}
 
 pub fn Line.position(self, value: Number) -> Position {
   claim result == @position_of(value.ratio())
@@ -96,8 +100,17 @@ pub fn Line.round_up(self, places: Size) -> Number {
 
 // Rounds to the nearest number with this many places. A tie goes up.
 pub fn Line.round(self, places: Size) -> Number {
+  spec half = Ratio { top: 5, bottom: big.power(10, places + 1) }
+  claim result.places == places
+  claim @position_of(result.ratio().minus(half)) is not :above
+  claim @position_of(result.stepped(1).minus(half)) is :above
+
   minus_half = Number { units: Integer.from_int(-5), places: places + 1 }
-  Line { ..self, center: @center.sub(minus_half.fraction()) }.round_down(places)
+  raised = Line { ..self, center: @center.sub(minus_half.fraction()) }
+  nearest = raised.round_down(places)
+  proof raising_a_line(self, raised, half, nearest.ratio())
+  proof raising_a_line(self, raised, half, nearest.stepped(1))
+  nearest
 }
 
 // Returns the line's height in units of 10^-places, to within two units.

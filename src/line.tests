@@ -40,3 +40,8 @@ test "a line that needs no rounding gets none" (center: i16, multiple: i8, root:
   expect exact.round_up(2) == expected
   expect exact.round(2) == expected
 }
+
+test "a tie is rounded up, on either side of zero" {
+  expect "{Line.at(Fraction.of(1, 8)).round(2)}" == "0.13"
+  expect "{Line.at(Fraction.of(-1, 8)).round(2)}" == "-0.12"
+}

@@ -1,4 +1,4 @@
-// The algebra behind `positions_keep_order`.
+// The algebra behind `positions_keep_order` and `Line.round`.
 part of line
 
 proof fn shifting_keeps_order(x: Ratio, y: Ratio, center: Ratio) {
@@ -22,4 +22,12 @@ proof fn signed_squares_keep_order(x: Ratio, y: Ratio) {
 
 proof fn whole_squares_keep_order(a: Int, b: Int) {
   claim ((if a < 0 { -(a * a) } else { a * a }) > (if b < 0 { -(b * b) } else { b * b })) == (a > b)
+}
+
+proof fn raising_a_line(line: Line, raised: Line, lift: Ratio, x: Ratio) {
+  require raised.square == line.square,
+    raised.center.ratio() == line.center.ratio().minus(lift.negated())
+  claim raised.position_of(x) == line.position_of(x.minus(lift))
+
+  prove x.minus(raised.center.ratio()) == x.minus(lift).minus(line.center.ratio())
 }
