@@ -27,6 +27,9 @@
 - The stretch includes both of its ends, and can't end after the last shot in the readings.
 - `freeze` refuses a file name that's taken. It saves nothing if no cavity is usable, and otherwise
   saves them all, with the reason for each one that isn't.
+- A baseline file is refused as damaged unless each cavity's count and places give the denominators
+  of its mean and variance, and its count agrees with whether it's too short. So its fractions can't
+  be reduced by hand. There's no limit on the places that real readings may have.
 - `check` judges only shots after the stretch, and counts the rest as `earlier`. So shot numbers have
   to keep rising after the stretch, even if the machine's counter is reset.
 - `check` remembers nothing between runs, so a pattern is only found within one file.

@@ -104,6 +104,29 @@ fn find_variance(values: [Number], places: Size, mean: Fraction) -> Fraction {
   }
 }
 
+// Whether its denominators are those that `count` readings with so many places give.
+pub spec fn Baseline.has_scale_of(self, count: Int, places: Int) -> Bool {
+  bottom = @mean.ratio().bottom
+  bottom == big.power(10, places) * count
+    and @variance.ratio().bottom == squared(bottom) * (count - 1)
+}
+
+pub fn Baseline.has_scale(self, count: Size, places: Size) -> Bool {
+  claim result == @has_scale_of(count, places)
+
+  // `places` comes from a file, and could ask for a power of ten that takes hours to work out.
+  bottom = @mean.denominator
+  proof ten_outgrows_two(bottom.magnitude.bit_length(), places)
+  if places >= bottom.magnitude.bit_length() { return false }
+
+  bottom.compare(power_of_ten(places).mul_int(count)) == 0
+    and @variance.denominator.compare(bottom.mul(bottom).mul_int(count - 1)) == 0
+}
+
+proof fn ten_outgrows_two(bits: Int, places: Int) {
+  claim if bits <= places { big.power(2, bits) <= big.power(10, places) }
+}
+
 pub fn Baseline.deviation(self) -> Line {
   claim result.center.sign() == 0 and result.square.ratio() == @variance.ratio()
 

@@ -110,6 +110,29 @@ test "bad input is refused, with the reason" with scenarios {
   })
 }
 
+test "every command refuses a baseline with more places than its mean has" with scenarios {
+  with_tool(() => {
+    _ = run_command(freeze_good)
+    saved = read_file("base") else panic("it was just frozen")
+    write_file("base", saved.replace(`"places": 1`, `"places": 100000000`))
+    expect run_command(each("show base", "check base good.csv", "capability base --lower 1"))
+      == refusal(
+        "base isn't a baseline file, or is damaged: the numbers for cavity A don't agree with each other"
+      )
+  })
+}
+
+test "the places of a cavity with no baseline are never used" with scenarios {
+  with_tool(() => {
+    write_file("good.csv", good + "3,C,5.00000\n")
+    expected = run_command(freeze_good)
+    saved = read_file("base") else panic("it was just frozen")
+    expect saved.contains(`"places": 5`)
+    write_file("base", saved.replace(`"places": 5`, `"places": 72057594037927936`))
+    expect run_command("show base") == expected
+  })
+}
+
 fn check_rows(rows: Str, options: Str = "") -> CommandResult {
   _ = run_command(freeze_good)
   run_command("check base - {options}", input: "shot,cavity,value\n{rows}")

@@ -27,6 +27,30 @@ pub FreezeError is Shown {
   }
 }
 
+// A saved cavity that `freeze` couldn't have made.
+pub data Inconsistent { cavity: Text }
+
+pub Inconsistent is Shown {
+  fn text(self) -> Text {
+    "the numbers for cavity {@cavity} don't agree with each other"
+  }
+}
+
+pub spec fn Cavity.is_consistent_with(self, min_readings: Int) -> Bool {
+  (@baseline is :too_short) == (@count < min_readings)
+    and if @baseline is :usable(baseline) { baseline.has_scale_of(@count, @places) }
+}
+
+fn Cavity.is_consistent(self, min_readings: MinReadings) -> Bool {
+  claim result == @is_consistent_with(min_readings)
+
+  match @baseline {
+    :too_short => @count < min_readings
+    :no_variation => @count >= min_readings
+    :usable(baseline) => @count >= min_readings and baseline.has_scale(@count, @places)
+  }
+}
+
 pub fn Stretch.values(self, readings: [Reading]) -> List<Number> {
   // Each value is there as many times as it was read in the stretch, so none has too much weight.
   claim every value: Number {
@@ -47,6 +71,9 @@ pub fn freeze_cavity(readings: [Reading], stretch: Stretch, min_readings: MinRea
   claim result.baseline == estimate(stretch.values(readings), min_readings)
   claim result.count == stretch.values(readings).size
   claim result.places == most_places(stretch.values(readings))
+
+  // So `decode` never takes a cavity that was really frozen for a damaged one.
+  claim result.is_consistent_with(min_readings)
 
   values = stretch.values(readings)
   Cavity {
@@ -105,4 +132,15 @@ pub fn Mold.usable_count(self) -> Int { @cavities.count((_, each) => each.baseli
 
 pub fn Mold.encode(self) -> Text { json.pretty(json.encode(self)) + "\n" }
 
-pub fn decode(saved: [u8]) -> Mold { json.decode_saved<Mold>(saved) }
+pub fn decode(saved: [u8]) -> Mold {
+  claim if succeeds {
+    every _, cavity in result.cavities { cavity.is_consistent_with(result.min_readings) }
+  }
+
+  mold = json.decode_saved<Mold>(saved)
+  for name, cavity in mold.cavities {
+    if not cavity.is_consistent(mold.min_readings) { fail Inconsistent { cavity: name } }
+  }
+
+  mold
+}

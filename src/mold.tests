@@ -51,6 +51,24 @@ test "a baseline with thousands of digits reads back too" {
   expect decode(mold.encode()) == mold
 }
 
+test "a file whose counts or places don't go with its fractions is refused" {
+  saved = frozen(measured).encode()
+  (was, now, cavity) = each(
+    (`"places": 2`, `"places": 100000000`, "A"),
+    (`"places": 2`, `"places": 72057594037927936`, "A"),
+    (`"places": 2`, `"places": 3`, "A"),
+    (`"places": 2`, `"places": 1`, "A"),
+    (`"count": 3`, `"count": 4`, "A"),
+    (`"min_readings": 3`, `"min_readings": 4`, "A"),
+    ("3000/300", "3000/30", "A"),
+    ("1800/180000", "1800/18000", "A"),
+    (`"count": 1`, `"count": 3`, "C"),
+    (`"too_short"`, `"no_variation"`, "C"),
+  )
+  expect saved.contains(was)
+  expect decode(saved.replace(was, now)) fails Inconsistent { cavity }
+}
+
 test "a file with an impossible variance is refused" {
   saved = frozen(measured).encode()
   expect saved.contains("1800/180000")

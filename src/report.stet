@@ -14,6 +14,7 @@ import ./number { Number }
 const extra_places = 2
 const readings_per_line = 5
 
+// This is only for a cavity with a baseline, since no other's `places` is checked as it's loaded.
 fn printed_places(cavity: Cavity) -> Size { cavity.places + extra_places }
 
 pub fn baselines(frozen: Mold) -> Text {
@@ -30,13 +31,15 @@ fn heading(frozen: Mold) -> Text {
 }
 
 fn statistics(frozen: Mold, cavity: Cavity) -> List<Text> {
-  places = printed_places(cavity)
-  baseline_cells(frozen, cavity, baseline => [
-    "{Line.at(baseline.mean).round(places)}",
-    "{baseline.deviation().round(places)}",
-    "{control_limit(:below).rounded(baseline, places)}",
-    "{control_limit(:above).rounded(baseline, places)}",
-  ])
+  baseline_cells(frozen, cavity, baseline => {
+    places = printed_places(cavity)
+    [
+      "{Line.at(baseline.mean).round(places)}",
+      "{baseline.deviation().round(places)}",
+      "{control_limit(:below).rounded(baseline, places)}",
+      "{control_limit(:above).rounded(baseline, places)}",
+    ]
+  })
 }
 
 pub fn capabilities(frozen: Mold, tolerance: Tolerance) -> Text {

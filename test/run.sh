@@ -34,5 +34,10 @@ expect_exit 3 check base.json good.csv
 
 cmp base.json first.json
 
+# It would take hours to print a limit with so many places.
+sed 's/"places": 1,/"places": 100000000,/' base.json > damaged.json
+expect_exit 2 show damaged.json
+expect_text err 'is damaged'
+
 expect_exit 0 --help
 expect_text out usage
