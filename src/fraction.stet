@@ -93,3 +93,7 @@ pub Fraction is FromText {
     if denominator.sign() > 0 { Fraction { numerator, denominator } } else { none }
   }
 }
+
+pub proof fn a_fraction_reads_back(fraction: Fraction) {
+  claim Fraction.read(fraction.text()) == fraction
+}

@@ -109,6 +109,8 @@ pub fn freeze(measured: Measured, stretch: Stretch, min_readings: MinReadings) -
     result.min_readings == min_readings and every name, _ in result.cavities { measured.has(name) }
   }
 
+  claim if succeeds { result.is_consistent() }
+
   // It's refused just when no reading is as late as the stretch's end.
   claim succeeds == any _, series in measured {
     any reading in series.readings { reading.shot >= stretch.last }
@@ -130,11 +132,16 @@ pub fn freeze(measured: Measured, stretch: Stretch, min_readings: MinReadings) -
 
 pub fn Mold.usable_count(self) -> Int { @cavities.count((_, each) => each.baseline is :usable(_)) }
 
+pub spec fn Mold.is_consistent(self) -> Bool {
+  every _, cavity in @cavities { cavity.is_consistent_with(@min_readings) }
+}
+
 pub fn Mold.encode(self) -> Text { json.pretty(json.encode(self)) + "\n" }
 
 pub fn decode(saved: [u8]) -> Mold {
-  claim if succeeds {
-    every _, cavity in result.cavities { cavity.is_consistent_with(result.min_readings) }
+  claim if succeeds { result.is_consistent() }
+  claim if json.decode_saved<Mold>(saved) returns read {
+    if read.is_consistent() { succeeds and identical(result, read) }
   }
 
   mold = json.decode_saved<Mold>(saved)

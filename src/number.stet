@@ -61,14 +61,55 @@ pub Number is Shown {
   }
 }
 
+spec fn unsigned_part(text: [u8]) -> [u8] {
+  if text.size > 0 and text[0] is '+' | '-' { text[1..] } else { text }
+}
+
+spec fn digits_of(text: [u8]) -> [u8] { unsigned_part(text).filter(byte => byte != '.') }
+
+spec fn places_of(text: [u8]) -> Int {
+  if unsigned_part(text).find_where(byte => byte == '.') is some(point) {
+    unsigned_part(text).size - point - 1
+  } else {
+    0
+  }
+}
+
+// After any sign, it has at least one digit, at most one point, and nothing else.
+spec fn is_decimal(text: [u8]) -> Bool {
+  digits = digits_of(text)
+  digits.size > 0
+    and unsigned_part(text).size <= digits.size + 1
+    and every digit in digits { '0' <= digit <= '9' }
+}
+
+spec fn value_of_decimal(text: [u8]) -> Ratio {
+  units = value_of_digits(digits_of(text), 10)
+  Ratio {
+    top: if text.size > 0 and text[0] == '-' { -units } else { units },
+    bottom: big.power(10, places_of(text)),
+  }
+}
+
 pub Number is FromText {
   misfit = "must be a decimal number, such as 12.05"
 
   fn read(text: Str) -> Number? {
+    claim (result is not none) == is_decimal(text)
+    claim if result is some(number) {
+      number.ratio() == value_of_decimal(text) and number.places == places_of(text)
+    }
+
     is_negative = text.starts_with("-")
     unsigned = text.strip_prefix("-") else text.trim_prefix("+")
     (whole, after_point) = unsigned.cut('.')
     decimals = after_point else ""
+    prove unsigned == unsigned_part(text)
+    prove decimals.size == places_of(text)
+    prove whole.bytes.filter(byte => byte != '.') == whole.bytes
+    prove digits_of(text) == whole.bytes + decimals.bytes.filter(byte => byte != '.')
+    prove (digits_of(text).size == whole.size + decimals.size) == not decimals.has('.')
+    prove if not decimals.has('.') { digits_of(text) == whole.bytes + decimals.bytes }
     digits = try Nat.parse_decimal("{whole}{decimals}", system.no_limit)
     Number { units: Integer.from_sign_and_magnitude(is_negative, digits), places: decimals.size }
   }
