@@ -42,9 +42,9 @@ pub proof fn a_trend_is_so_many_readings(
   direction: Direction,
   baseline: Baseline,
   series: [Reading],
-  at: Size,
+  at: Int,
 ) {
-  require at < series.size
+  require 0 <= at < series.size
   claim completes(:trend(length, direction), baseline, series, at)
     == (at + 1 >= length and is_trend(series[at + 1 - length..at + 1], direction))
 
@@ -60,9 +60,9 @@ pub proof fn a_zone_counts_the_latest_readings(
   limit: Limit,
   baseline: Baseline,
   series: [Reading],
-  at: Size,
+  at: Int,
 ) {
-  require at < series.size
+  require 0 <= at < series.size
 
   spec latest = series[max(at + 1 - window.size, 0)..at + 1]
   claim completes(:beyond(window, limit), baseline, series, at)

@@ -133,6 +133,21 @@ fn show(frozen: Mold) -> Status {
 }
 
 fn check(frozen: Mold, file: cli.FileOrDash, options: CheckOptions) -> Status {
+  // The exit code is that of these readings' verdicts, under the user's rules.
+  claim if succeeds {
+    last rules.rule_set(patterns) returned chosen
+      and patterns == options.patterns
+      and last load_readings(source) returned measured
+      and source == file
+      and result == drift_status(monitor.check(frozen, measured, chosen))
+  }
+
+  // Whatever the rules are, a mold isn't passed with a cavity unmeasured or a reading out of
+  // limits.
+  claim if succeeds and result.exit_code == 0 {
+    last load_readings returned measured and monitor.all_within_limits(frozen, measured)
+  }
+
   chosen = rules.rule_set(options.patterns) catch e { fail Problem { message: "{e}" } }
   findings = monitor.check(frozen, load_readings(file), chosen)
   print(report.drift(frozen, findings))
