@@ -99,6 +99,9 @@ fn print(text: Str) {
 }
 
 fn baseline_status(frozen: Mold) -> Status {
+  claim (result.exit_code == 0)
+    == every _, cavity in frozen.cavities { cavity.baseline is :usable(_) }
+
   if frozen.usable_count() == frozen.cavities.size { :fine } else { :incomplete }
 }
 
@@ -112,6 +115,21 @@ fn drift_status(findings: Findings) -> Status {
 }
 
 fn freeze(file: cli.FileOrDash, options: FreezeOptions) -> Status {
+  // What's saved is the baseline of these readings over the chosen stretch, under the chosen name.
+  claim before io.save_new(path, saved) {
+    path == options.out.path()
+      and last load_readings(source) returned measured
+      and source == file
+      and last mold.freeze(used, stretch, min_readings) returned frozen
+      and identical(used, measured)
+      and stretch.first == options.first
+      and stretch.last == options.last
+      and min_readings == options.min_readings
+      and saved == frozen.encode()
+  }
+
+  claim if succeeds { io.save_new returned _ }
+
   measured = load_readings(file)
   stretch = Stretch { first: options.first, last: options.last }
   frozen = mold.freeze(measured, stretch, options.min_readings) catch e {
