@@ -42,6 +42,11 @@ pub fn indices(baseline: Baseline, tolerance: Tolerance) -> Indices {
     result.cp is some(cp) and is_index(cp, upper.ratio().minus(lower.ratio()), 6, baseline)
   }
 
+  // No index is made up for a limit that the part doesn't have.
+  claim (result.cpl is none) == (tolerance.lower is none)
+  claim (result.cpu is none) == (tolerance.upper is none)
+  claim (result.cp is none) == (tolerance.lower is none or tolerance.upper is none)
+
   // Cpk is the index of one side, and never better than either side's.
   claim result.cpk == result.cpl or result.cpk == result.cpu
   claim if result.cpl is some(cpl) { result.cpk is some(cpk) and not cpk.exceeds(cpl) }
