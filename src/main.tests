@@ -2,6 +2,7 @@
 import server/scenarios {
   CommandResult, check_all_or_nothing, check_concurrent, read_file, run_command, write_file,
 }
+import ./helpers { number }
 
 // In shots 1 to 3, cavity A has mean 10 and deviation 0.1, and B has mean 21 and deviation √3.
 const good = """
@@ -104,9 +105,28 @@ test "bad input is refused, with the reason" with scenarios {
       == refusal("good.csv: line 8: the value must be a decimal number, such as 12.05")
     write_file("good.csv", good + "4,A\n")
     expect run_command(freeze_good).stderr.contains("line 8")
+    write_file("good.csv", "shot,cavity,value\n")
+    expect run_command(freeze_good) == refusal("good.csv: there are no readings")
     write_file("good.csv", [0xff, 0xfe])
     expect run_command(freeze_good) == refusal("good.csv: it isn't UTF-8 text")
     expect read_file("base") is none
+  })
+}
+
+test "one bad row refuses the whole file, so nothing is frozen or judged" with scenarios {
+  with_tool(() => {
+    (rows, reason) = each(
+      (good + "4.5,A,10\n", "line 8: the shot must be a whole number, 0 or more"),
+      (good + "4,,10\n", "line 8: the cavity is blank"),
+      (good + "2,B,20\n", "cavity B has more than one reading for shot 2"),
+      ("shot,cavity\n4,A\n", "the header has no column called value"),
+    )
+    write_file("bad.csv", rows)
+    _ = run_command(freeze_good)
+    expect run_command(
+      each("check base bad.csv", "freeze bad.csv --from 1 --to 3 --min-readings 3 -o new")
+    ) == refusal("bad.csv: {reason}")
+    expect read_file("new") is none
   })
 }
 
@@ -147,6 +167,53 @@ test "readings on the limits are in control" with scenarios {
         cavity  earlier  later  verdict
         A             0      2  in control
         B             0      2  in control
+
+        """,
+    }
+  })
+}
+
+test "a printed limit is in control, and the next number out raises an alarm" (
+  a: i16,
+  b: i16,
+  is_upper: Bool,
+) with scenarios {
+  with_tool(() => {
+    write_file("good.csv", "shot,cavity,value\n1,A,{a}\n2,A,{b}.0\n3,A,0.5\n")
+    row = run_command(freeze_good).stdout.lines()[3].words().list()
+    limit = number(row[if is_upper { 5 } else { 4 }])
+    stray = limit.step(if is_upper { 1 } else { -1 })
+    rule = if is_upper { "above mean + 3 sd" } else { "below mean - 3 sd" }
+
+    expect check_rows("4,A,{limit}\n").exit_code == 0
+    result = check_rows("4,A,{stray}\n")
+    expect result.exit_code == 1
+    expect result.stdout.contains(
+      "ALARM cavity A, shot 4: 1 reading {rule} ({limit})\n  shot 4: {stray}\n"
+    )
+  })
+}
+
+test "each cavity's alarms are printed with its own limit and readings" with scenarios {
+  with_tool(() => {
+    expect check_rows("6,B,15.8\n6,A,9.6\n4,B,27\n5,A,10\n4,A,10.4\n5,B,21\n") == CommandResult {
+      exit_code: 1,
+      stdout: """
+        Baseline: shots 1 to 3. Only later shots are judged.
+
+        ALARM cavity A, shot 4: 1 reading above mean + 3 sd (10.300)
+          shot 4: 10.4
+        ALARM cavity A, shot 6: 1 reading below mean - 3 sd (9.700)
+          shot 6: 9.6
+
+        ALARM cavity B, shot 4: 1 reading above mean + 3 sd (26.19)
+          shot 4: 27
+        ALARM cavity B, shot 6: 1 reading below mean - 3 sd (15.81)
+          shot 6: 15.8
+
+        cavity  earlier  later  verdict
+        A             0      3  OUT OF CONTROL: 2 alarms, starting at shot 4
+        B             0      3  OUT OF CONTROL: 2 alarms, starting at shot 4
 
         """,
     }
