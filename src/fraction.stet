@@ -19,12 +19,6 @@ pub spec fn Ratio.negated(self) -> Ratio { Ratio { top: -@top, bottom: @bottom }
 
 pub spec fn Ratio.exceeds(self, other: Ratio) -> Bool { @top * other.bottom > other.top * @bottom }
 
-pub proof fn order_is_transitive(high: Ratio, middle: Ratio, low: Ratio) {
-  require high.bottom > 0, middle.bottom > 0, low.bottom > 0
-  claim if high.exceeds(middle) and not low.exceeds(middle) { high.exceeds(low) }
-  claim if not middle.exceeds(high) and middle.exceeds(low) { high.exceeds(low) }
-}
-
 pub spec fn Fraction.ratio(self) -> Ratio {
   Ratio { top: @numerator.value(), bottom: @denominator.value() }
 }

@@ -38,12 +38,8 @@ pub proof fn positions_keep_order(line: Line, high: Ratio, low: Ratio) {
 
   center = line.center.ratio()
   shifting_keeps_order(high, low, center)
-  shifting_keeps_order(low, high, center)
   signed_squares_keep_order(high.minus(center), low.minus(center))
   signed_squares_keep_order(low.minus(center), high.minus(center))
-  (upper, lower) = (signed_square_of(high.minus(center)), signed_square_of(low.minus(center)))
-  fraction.order_is_transitive(upper, lower, line.square.ratio())
-  fraction.order_is_transitive(line.square.ratio(), upper, lower)
 }
 
 fn signed_square(x: Fraction) -> Fraction {

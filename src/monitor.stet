@@ -5,7 +5,6 @@ import ./limits { control_limit }
 import ./mold { Mold }
 import ./readings { Measured, Reading, Series }
 import ./rules { Rule, control_rule }
-import ./runs { Window }
 
 pub type Verdict =
   | in_control
@@ -59,21 +58,6 @@ proof fn one_stray_reading_is_a_pattern(chosen: [Rule], baseline: Baseline, seri
     completes(control_rule(:above), baseline, series, at)
       or completes(control_rule(:below), baseline, series, at)
       or is_inside(baseline, series[at])
-  } by {
-    alarms.a_zone_counts_the_latest_readings(
-      Window { needed: 1, size: 1 },
-      control_limit(:above),
-      baseline,
-      series,
-      at,
-    )
-    alarms.a_zone_counts_the_latest_readings(
-      Window { needed: 1, size: 1 },
-      control_limit(:below),
-      baseline,
-      series,
-      at,
-    )
   }
 }
 

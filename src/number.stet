@@ -108,8 +108,6 @@ pub Number is FromText {
     prove decimals.size == places_of(text)
     prove whole.bytes.filter(byte => byte != '.') == whole.bytes
     prove digits_of(text) == whole.bytes + decimals.bytes.filter(byte => byte != '.')
-    prove (digits_of(text).size == whole.size + decimals.size) == not decimals.has('.')
-    prove if not decimals.has('.') { digits_of(text) == whole.bytes + decimals.bytes }
     digits = try Nat.parse_decimal("{whole}{decimals}", system.no_limit)
     Number { units: Integer.from_sign_and_magnitude(is_negative, digits), places: decimals.size }
   }

@@ -54,7 +54,6 @@ pub proof fn a_run_in_a_row_has_no_gaps(window: Window, marks: [Bool], run: Run)
   require window.needed == window.size, run.is_whole(window, marks)
   claim run.end + 1 - run.start >= window.size and every at in run.start..=run.end { marks[at] }
 
-  a_full_window_has_no_gaps(window, marks, run.raised)
   marked_up_to(window, marks, run, run.end)
 }
 

@@ -18,10 +18,6 @@ proof fn marked_steps_make_a_trend(
   prove every i in 1..stretch.size {
     marks[first + i] == is_step(stretch[i - 1], stretch[i], direction)
   }
-
-  prove every at in first + 1..=last {
-    marks[at] == is_step(stretch[at - first - 1], stretch[at - first], direction)
-  }
 }
 
 proof fn runs_are_trends(rule: Rule, baseline: Baseline, series: [Reading], found: [Run]) {

@@ -16,11 +16,6 @@ proof fn compare_by_squares(offset: Ratio, k: Ratio, sd: Ratio, variance: Ratio)
 
   // Each side of the squared comparison is a side of the plain one, squared and scaled.
   prove left * left * variance.bottom == left_squared * scale
-  big.multiply_both_sides(
-    k.top * k.top * offset.bottom * offset.bottom,
-    sd.top * sd.top * variance.bottom,
-    variance.top * scale,
-  )
 
   // On the right, that's because sd² is the variance.
   prove right * right * variance.bottom == right_squared * scale

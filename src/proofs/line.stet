@@ -5,6 +5,7 @@ proof fn shifting_keeps_order(x: Ratio, y: Ratio, center: Ratio) {
   require x.bottom > 0, y.bottom > 0, center.bottom > 0
   claim x.minus(center).exceeds(y.minus(center)) == x.exceeds(y)
 
+  // The shift only scales the difference of the cross products, and by a square.
   (a, b) = (x.minus(center), y.minus(center))
   prove a.top * b.bottom - b.top * a.bottom
     == (x.top * y.bottom - y.top * x.bottom) * (center.bottom * center.bottom)
@@ -15,8 +16,6 @@ proof fn signed_squares_keep_order(x: Ratio, y: Ratio) {
   claim signed_square_of(x).exceeds(signed_square_of(y)) == x.exceeds(y)
 
   (a, b) = (x.top * y.bottom, y.top * x.bottom)
-  prove signed_square_of(x).top * signed_square_of(y).bottom == if a < 0 { -(a * a) } else { a * a }
-  prove signed_square_of(y).top * signed_square_of(x).bottom == if b < 0 { -(b * b) } else { b * b }
   whole_squares_keep_order(a, b)
 }
 
@@ -28,6 +27,4 @@ proof fn raising_a_line(line: Line, raised: Line, lift: Ratio, x: Ratio) {
   require raised.square == line.square,
     raised.center.ratio() == line.center.ratio().minus(lift.negated())
   claim raised.position_of(x) == line.position_of(x.minus(lift))
-
-  prove x.minus(raised.center.ratio()) == x.minus(lift).minus(line.center.ratio())
 }

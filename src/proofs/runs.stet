@@ -7,7 +7,6 @@ proof fn marked_up_to(window: Window, marks: [Bool], run: Run, at: Int) {
   claim every i in run.start..=at { marks[i] }
   decreases at
 
-  a_full_window_has_no_gaps(window, marks, run.raised)
   a_full_window_has_no_gaps(window, marks, at)
   prove every earlier in run.raised..at {
     if window.is_met_at(marks, earlier) {
