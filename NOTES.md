@@ -12,9 +12,12 @@
 2. A cavity's mean and deviation are exactly those of its own readings in the stretch that I chose.
 3. New readings never move a baseline, and no command changes a baseline's file.
 4. Whenever readings complete one of my patterns I get an alarm, and never otherwise.
-5. Every alarm names the cavity, the rule and the readings behind it.
+5. Every alarm names the cavity, the rule and the readings behind it, and no others.
 6. A cavity that couldn't be judged is never reported as being in control.
 7. A capability index never looks better than it is.
+8. Each row's reading goes to its own cavity, whose readings are in shot order, one for each shot.
+9. None of my rules is dropped, and the control limits are always checked.
+10. A printed limit gives the same verdict as the true one, for a reading with no more places.
 
 ## Other rules
 - Columns are found by name, in any case and order, and others are ignored. Spaces around a cell are

@@ -76,23 +76,47 @@ so are `2 of 3 beyond 2`, `4 of 5 beyond 1` and `8 same-side`.
 
 ## What's proved, and what's tested
 
-Proved, from the numbers once they've been read:
+Proved:
 
-- A reading is beyond a limit just when its exact distance from the mean is strictly more than the
-  limit's. No reading on a limit or on the mean is blamed for passing it.
-- Each cavity's mean and variance are exactly those of its own readings in the stretch, and it has
-  none just when those are too few or all equal. Adding later readings changes nothing.
-- The only way that the program writes a file is by creating a new one.
-- Every completed pattern has an alarm, with its cavity, its rule and each reading in it that counts.
-  Every alarm's shot completes its pattern.
-- A cavity is in control only if it has a baseline and later readings, and they complete no pattern.
-  The verdicts give exit code 0 only if every cavity is in control.
-- Cp, Cpl and Cpu are the exact values rounded down to three places, and Cpk is the lesser side.
+- **Readings.** Every row that the CSV library gives is read once, by the header's columns. Unless
+  it's blank, its reading goes to the cavity that it names and to no other, with the exact value of
+  its digits. A cavity's readings are in shot order, and no shot has two.
+- **Ties.** A reading is beyond a limit just when its exact distance from the mean is strictly more
+  than the limit's. No reading on a limit or on the mean is blamed for passing it.
+- **Baselines.** Each cavity's mean and variance are exactly those of its own readings in the
+  stretch, each counted once, and it has none just when those are too few or all equal. Adding later
+  readings changes nothing.
+- **The baseline file.** `freeze` saves the baselines of the readings and the stretch that it was
+  given, and the only way that the program writes a file is by creating a new one. A file is only
+  loaded if each baseline's count and places give its denominators, which holds of every baseline
+  that `freeze` makes.
+- **Rules.** A pattern gives just the rules that its words ask for. Those are all checked, once each,
+  along with the control limits and nothing else.
+- **Alarms.** Every completed pattern has an alarm, with its cavity and its rule. Each alarm is about
+  one whole run, which no other alarm of that rule repeats. It gives the shot that first completed
+  the pattern, and lists just the readings of that run that count, in order. A trend's alarm starts
+  with the reading that the trend started from, and `6 rising` takes six readings.
+- **Verdicts.** A cavity is in control just when it has a baseline and later readings, and they
+  complete no pattern. Whatever the rules, `check` reports that all is well only if every cavity is
+  in control, and so has no later reading beyond a control limit.
+- **Rounding.** A limit that's rounded for printing gives the same verdict as the true one, for any
+  reading with no more places than it has. Means and deviations are rounded to the nearest.
+- **Capability.** Cp, Cpl and Cpu are the exact values rounded down to three places, and Cpk is the
+  lesser side. There's no index for a tolerance limit that wasn't given.
 
-Only tested: reading CSV, decimals, rules and options; sorting by shot; saving and loading the
-baseline file, including crashes and two runs at once; how many steps a trend takes; where an alarm
-starts and ends; and all that's printed, including the rounded means and limits. The path from CSV to
-alarms is compared with a plain model on generated readings. That a usable baseline's variance is
-positive is checked at run time.
+The proofs stop at the text that comes in and goes out. These are only tested:
+
+- Reading the options, passing them to the right command, and exiting with its code.
+- Splitting a file into rows and cells, and that a well-formed file of readings is never refused.
+- Writing and reading the baseline's JSON, including crashes and two runs at once. Only the text of
+  its fractions is proved to read back.
+- All that's printed, including which numbers go in which row and column.
+- That the default rules are Western Electric's.
+- That a command finishes, how long it takes and that it doesn't panic. The proofs are about calls
+  that return.
+
+The path from CSV to alarms is also compared with a plain model on generated readings. That a usable
+baseline's variance is positive is checked at run time. A baseline file has no checksum, so a changed
+digit in a numerator or in the stretch isn't noticed.
 
 Five million readings take about 12 seconds and 500 MB to check.

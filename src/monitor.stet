@@ -69,8 +69,8 @@ pub fn check(frozen: Mold, measured: Measured, chosen: [Rule]) -> Findings {
   }
 
   claim every name, _ in result { measured.has(name) or frozen.cavities.has(name) }
-
   claim every name, _ in frozen.cavities { result.has(name) }
+
   claim every name, finding in result {
     if finding.verdict is :in_control and has_control_rules(chosen) {
       measured.get(name) is some(series) and is_within_limits(frozen, name, series)
