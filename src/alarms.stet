@@ -151,6 +151,14 @@ pub fn find(cavity: Str, rule: Rule, baseline: Baseline, series: Series) -> List
 
   marks = mark(rule, baseline, series.readings)
   found = window_of(rule).find_runs(marks)
+
+  // Only marked readings are listed for a zone, and each of those is beyond its limit.
+  prove if rule is :beyond(_, limit) {
+    every at in 0..marks.size {
+      marks[at] == limit.is_passed_by(baseline, readings[at].value)
+    }
+  }
+
   prove if rule is :trend(length, direction) {
     every run in found {
       run.start > 0

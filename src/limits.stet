@@ -34,6 +34,8 @@ pub spec fn Limit.offset_of(self, baseline: Baseline, value: Number) -> Ratio {
 // The convention: a value is beyond a limit of k deviations only if its offset is strictly more
 // than k × √variance, which is to say that it's positive and offset² > k² × variance.
 pub spec fn Limit.is_passed_by(self, baseline: Baseline, value: Number) -> Bool {
+  opaque
+
   offset = @offset_of(baseline, value)
   k = @distance.count.ratio()
   offset.top > 0 and offset.times(offset).exceeds(k.times(k).times(baseline.variance.ratio()))
