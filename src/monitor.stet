@@ -53,12 +53,6 @@ proof fn one_stray_reading_is_a_pattern(chosen: [Rule], baseline: Baseline, seri
   require has_control_rules(chosen)
   claim has_pattern(chosen, baseline, series)
     or every reading in series { is_inside(baseline, reading) }
-
-  prove every at in 0..series.size {
-    completes(control_rule(:above), baseline, series, at)
-      or completes(control_rule(:below), baseline, series, at)
-      or is_inside(baseline, series[at])
-  }
 }
 
 // Covers the baseline's cavities, and then any that only the readings have.

@@ -5,8 +5,9 @@ proof fn shifting_keeps_order(x: Ratio, y: Ratio, center: Ratio) {
   require x.bottom > 0, y.bottom > 0, center.bottom > 0
   claim x.minus(center).exceeds(y.minus(center)) == x.exceeds(y)
 
-  // The shift only scales the difference of the cross products, and by a square.
   (a, b) = (x.minus(center), y.minus(center))
+
+  // The shift only scales the difference of the cross products, and by a square.
   prove a.top * b.bottom - b.top * a.bottom
     == (x.top * y.bottom - y.top * x.bottom) * (center.bottom * center.bottom)
 }

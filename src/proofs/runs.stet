@@ -7,6 +7,7 @@ proof fn marked_up_to(window: Window, marks: [Bool], run: Run, at: Int) {
   claim every i in run.start..=at { marks[i] }
   decreases at
 
+  // The window that ends here is full, and reaches back to one that was met earlier.
   a_full_window_has_no_gaps(window, marks, at)
   prove every earlier in run.raised..at {
     if window.is_met_at(marks, earlier) {
