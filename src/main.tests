@@ -276,6 +276,15 @@ test "check goes by the frozen file, even if the stretch's readings have changed
   })
 }
 
+test "a rule that's spelled two ways raises each alarm once" with scenarios {
+  with_tool(() => {
+    rows = "4,A,10.2\n5,A,10.4\n"
+    once = check_rows(rows, "-r '2 above 1.5'")
+    expect once.stdout.contains("OUT OF CONTROL: 2 alarms")
+    expect check_rows(rows, "-r '2 above 1.5' -r '{each("1 beyond 3.0", "2 above 1.50")}'") == once
+  })
+}
+
 test "a misspelled rule is refused" with scenarios {
   with_tool(() => {
     result = check_rows("4,A,10\n", "--rule '8 abov'")
