@@ -57,6 +57,16 @@ pub fn control_rule(side: Side) -> Rule {
   :beyond(Window { needed: 1, size: 1 }, control_limit(side))
 }
 
+// Whether two rules differ in more than how a distance is written, as 3 and 3.0 don't.
+spec fn differ(a: Rule, b: Rule) -> Bool {
+  if a is :beyond(window_a, limit_a) and b is :beyond(window_b, limit_b) {
+    (x, y) = (limit_a.distance.count.ratio(), limit_b.distance.count.ratio())
+    window_a != window_b or limit_a.side != limit_b.side or x.exceeds(y) or y.exceeds(x)
+  } else {
+    a != b
+  }
+}
+
 // Returns the control limits, and then the rules for these patterns, or for the default ones if
 // there are none.
 pub fn rule_set(patterns: [Text]) -> List<Rule> {
@@ -78,7 +88,9 @@ pub fn rule_set(patterns: [Text]) -> List<Rule> {
 
   // No rule is there twice, to raise each of its alarms twice.
   claim if succeeds {
-    every rule in result { result.count_of(rule) == 1 }
+    every later in 0..result.size {
+      every earlier in 0..later { differ(result[earlier], result[later]) }
+    }
   }
 
   var chosen: List<Rule> = [control_rule(:above), control_rule(:below)]
