@@ -38,6 +38,7 @@
 - `check` remembers nothing between runs, so a pattern is only found within one file.
 - "In a row" counts a cavity's readings, so a shot that wasn't measured doesn't end a run.
 - "2 of 3" is raised by a reading that counts, as soon as there are two, even with no third yet.
+- A rule that's given twice is printed with its first spelling, and the control limits come first.
 - Overlapping matches of one rule make one alarm, which gives the shot that first completed it.
 - A cavity that isn't in the baseline, or has no later readings, is `NOT JUDGED`.
 - Means, deviations and limits are printed with two more places than the baseline's readings have.

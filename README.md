@@ -91,7 +91,7 @@ Proved:
   loaded if each baseline's count and places give its denominators, which holds of every baseline
   that `freeze` makes.
 - **Rules.** A pattern gives just the rules that its words ask for. Those are all checked, once each,
-  along with the control limits and nothing else.
+  along with the control limits and nothing else. `beyond 3.0` is the same rule as `beyond 3`.
 - **Alarms.** Every completed pattern has an alarm, with its cavity and its rule. Each alarm is about
   one whole run, which no other alarm of that rule repeats. It gives the shot that first completed
   the pattern, and lists just the readings of that run that count, in order. A trend's alarm starts

@@ -70,6 +70,28 @@ pub proof fn a_zone_counts_the_latest_readings(
       and latest.count(reading => limit.is_passed_by(baseline, reading.value)) >= window.needed)
 }
 
+// So no pattern is missed when `rule_set` keeps just one spelling of a rule.
+pub proof fn the_same_rule_finds_the_same_patterns(
+  a: Rule,
+  b: Rule,
+  baseline: Baseline,
+  series: [Reading],
+  at: Int,
+) {
+  require not rules.differ(a, b)
+  claim completes(a, baseline, series, at) == completes(b, baseline, series, at)
+
+  if a is :beyond(_, first) and b is :beyond(_, second) {
+    prove every reading in series {
+      first.is_passed_by(baseline, reading.value) == second.is_passed_by(baseline, reading.value)
+    } by {
+      limits.the_same_limit_gives_the_same_verdict(first, second, baseline, reading.value)
+    }
+  }
+
+  prove marks_of(a, baseline, series) == marks_of(b, baseline, series)
+}
+
 // Whether each reading is higher than the one before it, or each is lower.
 pub spec fn is_trend(readings: [Reading], direction: Direction) -> Bool {
   every i in 1..readings.size { is_step(readings[i - 1], readings[i], direction) }

@@ -57,6 +57,23 @@ pub fn Limit.is_passed(self, baseline: Baseline, value: Number) -> Bool {
   if @side is :above { position is :above } else { position is :below }
 }
 
+pub proof fn the_same_limit_gives_the_same_verdict(
+  a: Limit,
+  b: Limit,
+  baseline: Baseline,
+  value: Number,
+) {
+  spec j = a.distance.count.ratio()
+  spec k = b.distance.count.ratio()
+
+  require a.side == b.side, not j.exceeds(k), not k.exceeds(j)
+
+  claim a.is_passed_by(baseline, value) == b.is_passed_by(baseline, value)
+
+  offset = a.offset_of(baseline, value)
+  equal_distances_agree(offset.times(offset), j, k, baseline.variance.ratio())
+}
+
 // Wherever the deviation can be written down, the squares give the same verdict as the plain
 // comparison. So a value that's exactly on a limit, or on the mean, is never beyond it.
 pub proof fn squaring_tips_nothing(limit: Limit, baseline: Baseline, value: Number, sd: Fraction) {

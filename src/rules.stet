@@ -58,13 +58,39 @@ pub fn control_rule(side: Side) -> Rule {
 }
 
 // Whether two rules differ in more than how a distance is written, as 3 and 3.0 don't.
-spec fn differ(a: Rule, b: Rule) -> Bool {
+pub spec fn differ(a: Rule, b: Rule) -> Bool {
+  opaque
+
   if a is :beyond(window_a, limit_a) and b is :beyond(window_b, limit_b) {
     (x, y) = (limit_a.distance.count.ratio(), limit_b.distance.count.ratio())
     window_a != window_b or limit_a.side != limit_b.side or x.exceeds(y) or y.exceeds(x)
   } else {
     a != b
   }
+}
+
+fn Rule.is_same_as(self, other: Rule) -> Bool {
+  claim result == not differ(self, other)
+
+  if self is :beyond(window, limit) and other is :beyond(other_window, other_limit) {
+    window == other_window
+      and limit.side == other_limit.side
+      and limit.distance.count.fraction().compare(other_limit.distance.count.fraction()) == 0
+  } else {
+    self == other
+  }
+}
+
+spec fn covers(chosen: [Rule], rule: Rule) -> Bool {
+  any kept in chosen { not differ(kept, rule) }
+}
+
+// Adds the rule, unless it's there already in some spelling.
+fn add_rule(edit chosen: List<Rule>, rule: Rule) {
+  claim chosen == if covers(old chosen, rule) { old chosen } else { old chosen + [rule] }
+  claim covers(chosen, rule)
+
+  if not chosen.any(kept => kept.is_same_as(rule)) { chosen.push(rule) }
 }
 
 // Returns the control limits, and then the rules for these patterns, or for the default ones if
@@ -78,11 +104,16 @@ pub fn rule_set(patterns: [Text]) -> List<Rule> {
   spec asked = if patterns.is_empty() { default_patterns[..] } else { patterns }
   claim succeeds == every pattern in asked { parse(pattern) is not none }
   claim if succeeds {
-    every rule: Rule {
-      result.has(rule)
-        == (rule == control_rule(:above)
-          or rule == control_rule(:below)
-          or any pattern in asked { parse(pattern) is some(given) and given.has(rule) })
+    every pattern in asked {
+      parse(pattern) is some(given) and every rule in given { covers(result, rule) }
+    }
+  }
+
+  claim if succeeds {
+    every rule in result {
+      rule == control_rule(:above)
+        or rule == control_rule(:below)
+        or any pattern in asked { parse(pattern) is some(given) and given.has(rule) }
     }
   }
 
@@ -95,7 +126,7 @@ pub fn rule_set(patterns: [Text]) -> List<Rule> {
 
   var chosen: List<Rule> = [control_rule(:above), control_rule(:below)]
   for pattern in if patterns.is_empty() { default_patterns[..] } else { patterns } {
-    for rule in parse(pattern) else fail BadPattern { pattern } { chosen.push_unique(rule) }
+    for rule in parse(pattern) else fail BadPattern { pattern } { add_rule(edit chosen, rule) }
   }
 
   chosen

@@ -1,4 +1,4 @@
-// The algebra behind `squaring_tips_nothing` and `Limit.rounded`.
+// The algebra behind the lemmas in limits.stet, and `Limit.rounded`.
 part of limits
 
 proof fn compare_by_squares(offset: Ratio, k: Ratio, sd: Ratio, variance: Ratio) {
@@ -31,6 +31,21 @@ proof fn squaring_keeps_order(a: Int, b: Int) {
 proof fn scaling_keeps_order(a: Int, b: Int, scale: Int) {
   require scale > 0
   claim (a * scale > b * scale) == (a > b)
+}
+
+proof fn equal_distances_agree(x: Ratio, j: Ratio, k: Ratio, variance: Ratio) {
+  require j.bottom > 0, k.bottom > 0, j.top * k.bottom == k.top * j.bottom
+  claim x.exceeds(j.times(j).times(variance)) == x.exceeds(k.times(k).times(variance))
+
+  // Scaled by the square of the other's denominator, the two comparisons are the same.
+  (left_j, right_j) =
+    (x.top * (j.bottom * j.bottom * variance.bottom), j.top * j.top * variance.top * x.bottom)
+  (left_k, right_k) =
+    (x.top * (k.bottom * k.bottom * variance.bottom), k.top * k.top * variance.top * x.bottom)
+  prove left_j * (k.bottom * k.bottom) == left_k * (j.bottom * j.bottom)
+  prove right_j * (k.bottom * k.bottom) == right_k * (j.bottom * j.bottom)
+  scaling_keeps_order(left_j, right_j, k.bottom * k.bottom)
+  scaling_keeps_order(left_k, right_k, j.bottom * j.bottom)
 }
 
 spec fn is_outside(line: Line, side: Side, x: Ratio) -> Bool {
