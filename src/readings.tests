@@ -14,6 +14,15 @@ test "a spreadsheet's export is read" {
     == ["A 1: 7=1.5"]
 }
 
+test "other columns are ignored, even if they share a name" {
+  expect summary("shot,cavity,value,unit,weight,{each("unit", "Unit")}\n7,A,1.5,mm,2,g\n")
+    == ["A: 7=1.5"]
+}
+
+test "a line of spaces is a blank row" {
+  expect summary("shot,cavity,value\n7,A,1.5\n  \n8,A,2\n") == ["A: 7=1.5 8=2"]
+}
+
 test "a header alone has no cavities" { expect summary("shot,cavity,value\n").is_empty() }
 
 test "a bad row is refused, with its line" {
