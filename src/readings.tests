@@ -81,3 +81,32 @@ test "each row reaches its own cavity, and no other" (rows: List<(Name, FewShots
     "{name.text}: {own.join(" ")}"
   })
 }
+
+// Headings that mean nothing to us, some of which look like each other or like ours.
+table Other | heading: Str {
+  unit      | "unit"
+  capital   | " Unit"
+  unnamed   | ""
+  plural    | "values"
+}
+
+type FewCells = Int where 1 <= it <= 8
+
+test "other columns and blank rows change nothing, wherever they are" (
+  others: List<(Other, u8)>,
+  blanks: List<(FewCells, u8)>,
+) {
+  var rows: List<List<Text>> = [["shot", "cavity", "value"], ["7", "A", "1.5"], ["8", "B", "2"]]
+  for (other, place) in others {
+    at = Int(place) % (rows[0].size + 1)
+    for line in 0..rows.size {
+      rows[line].insert(at, if line == 0 { other.heading } else { "9" })
+    }
+  }
+
+  for (width, place) in blanks {
+    rows.insert(1 + Int(place) % rows.size, List<Text>.filled(width, " "))
+  }
+
+  expect summary(rows.map(cells => cells.join(",")).join("\n")) == ["A: 7=1.5", "B: 8=2"]
+}
