@@ -18,6 +18,7 @@ pub type Measured = Map<Text, Series>
 
 pub type InputError =
   | missing_column(name: Text)
+  | repeated_column(name: Text)
   | bad_shot(line: Size)
   | blank_cavity(line: Size)
   | bad_value(line: Size)
@@ -27,6 +28,7 @@ pub InputError is Shown {
   fn text(self) -> Text {
     match self {
       :missing_column(name) => "the header has no column called {name}"
+      :repeated_column(name) => "the header has more than one column called {name}"
       :bad_shot(line) => "line {line}: the shot must be a whole number, 0 or more"
       :blank_cavity(line) => "line {line}: the cavity is blank"
       :bad_value(line) => "line {line}: the value must be a decimal number, such as 12.05"
@@ -72,11 +74,18 @@ pub fn Series.last_shot(self) -> Shot? {
   @readings.last()?.shot
 }
 
-// Where a row has each of its cells.
-data Columns { shot: Size, cavity: Size, value: Size }
+// Where a row has each of its cells, and how many it has in all.
+data Columns { shot: Size, cavity: Size, value: Size, count: Size }
 
 spec fn Columns.fit(self, names: [Text]) -> Bool {
-  names.get(@shot) == "shot" and names.get(@cavity) == "cavity" and names.get(@value) == "value"
+  @count == names.size
+    and is_only_column(names, @shot, "shot")
+    and is_only_column(names, @cavity, "cavity")
+    and is_only_column(names, @value, "value")
+}
+
+spec fn is_only_column(names: [Text], at: Size, name: Str) -> Bool {
+  names.get(at) == name and names.count(each => each == name) == 1
 }
 
 data Row { cavity: Str, reading: Reading }
@@ -103,12 +112,13 @@ pub fn parse(text: Str) -> Measured {
     }
   }
 
-  var rows = csv.named_reader(text, ',')
-  rows.rename_columns(name => name.trim().lower_ascii())
-  sort_each(group_by_cavity(rows))
+  // `csv.named_reader` would refuse a repeated name even among the columns that are ignored.
+  var rows = csv.reader(text, ',')
+  names: List<Text> = if rows.next() { rows.row.map(name => name.trim().lower_ascii()) } else { [] }
+  sort_each(group_by_cavity(rows, names))
 }
 
-fn group_by_cavity(take rows: csv.Reader) -> Map<Text, List<Reading>> {
+fn group_by_cavity(take rows: csv.Reader, names: [Text]) -> Map<Text, List<Reading>> {
   claim if succeeds {
     every cavity: Text {
       (result.get(cavity) else []) == readings_of(cavity, read_row.calls)
@@ -117,14 +127,14 @@ fn group_by_cavity(take rows: csv.Reader) -> Map<Text, List<Reading>> {
 
   // Every row is read, once, by the header's columns.
   claim before read_row(cells, columns, _) {
-    last csv.Reader.next(reader) returned true and cells == reader.row and columns.fit(reader.names)
+    last csv.Reader.next(reader) returned true and cells == reader.row and columns.fit(names)
   }
 
   claim if succeeds {
     last csv.Reader.next returned false and read_row.calls.size == csv.Reader.next.calls.size - 1
   }
 
-  columns = find_columns(rows.names)
+  columns = find_columns(names)
   var by_cavity = Map<Text, List<Reading>>()
   while rows.next() {
     invariant read_row.calls.size == csv.Reader.next.calls.size
@@ -162,10 +172,12 @@ fn find_columns(names: [Text]) -> Columns {
     shot: find_column(names, "shot"),
     cavity: find_column(names, "cavity"),
     value: find_column(names, "value"),
+    count: names.size,
   }
 }
 
 fn find_column(names: [Text], name: Str) -> Size {
+  if names.count(each => each == name) > 1 { fail InputError.repeated_column(name) }
   names.find_where(each => each == name) else fail InputError.missing_column(name)
 }
 
@@ -173,7 +185,8 @@ fn find_column(names: [Text], name: Str) -> Size {
 fn read_row(cells: [Text], columns: Columns, line: Size) -> Row? {
   claim if succeeds {
     if result is some(row) {
-      row.cavity == cells[columns.cavity].trim()
+      cells.size == columns.count
+        and row.cavity == cells[columns.cavity].trim()
         and parsed_int(cells[columns.shot].trim()) == row.reading.shot
         and Number.read(cells[columns.value].trim()) == row.reading.value
     } else {
@@ -182,6 +195,7 @@ fn read_row(cells: [Text], columns: Columns, line: Size) -> Row? {
   }
 
   if cells.all(cell => cell.is_blank()) { return none }
+  if cells.size != columns.count { fail csv.ParseError { line, kind: :wrong_cell_count } }
 
   shot = parse_shot(cells[columns.shot].trim()) else fail InputError.bad_shot(line)
   cavity = cells[columns.cavity].trim()

@@ -40,6 +40,19 @@ test "a missing column is refused" {
   expect parse("") fails InputError.missing_column("shot")
 }
 
+test "a header can't name one of our columns twice, since either could be meant" {
+  name = each("shot", "cavity", "value")
+  expect parse("shot,cavity,value, {name.upper_ascii()}\n") fails InputError.repeated_column(name)
+}
+
+test "a row has to be as wide as the header, even if our cells are all there" {
+  row = each("1,A,1", "1,A,1,5,mm", "1,A,1,mm,")
+  expect parse("shot,cavity,value,unit\n{row}") fails csv.ParseError {
+    line: 2,
+    kind: :wrong_cell_count,
+  }
+}
+
 test "a cavity can't have two readings for one shot, even equal ones" {
   expect parse("shot,cavity,value\n1,A,1\n2,A,1\n1,B,1\n1,A,1\n") fails InputError.repeated_shot(
     "A",
