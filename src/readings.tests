@@ -23,6 +23,14 @@ test "a line of spaces is a blank row" {
   expect summary("shot,cavity,value\n7,A,1.5\n  \n8,A,2\n") == ["A: 7=1.5 8=2"]
 }
 
+test "spaces around a cell are dropped, even those that aren't ASCII" {
+  space = each("\u{a0}", "\u{202f}", "\u{3000}")
+  header = "shot,cavity,value\n"
+  expect summary("{header}7,A,1.5\n8,A{space},2\n") == ["A: 7=1.5 8=2"]
+  expect summary("shot{space},cavity,{space}value\n{space}7,A,1.5{space}\n") == ["A: 7=1.5"]
+  expect parse("{header}7,{space},1.5\n") fails InputError.blank_cavity(2)
+}
+
 test "a header alone has no cavities" { expect summary("shot,cavity,value\n").is_empty() }
 
 test "a bad row is refused, with its line" {
