@@ -23,8 +23,10 @@
 - Columns are found by name, in any case and order, and others are ignored, whatever they're called.
   A header that names `shot`, `cavity` or `value` twice is refused.
 - A blank row is skipped. Any other has to have as many cells as the header.
-- Spaces around a cell are dropped. The file has to be UTF-8, with commas between cells and a point
-  in decimals.
+- Spaces around a cell are dropped, including no-break and other Unicode ones. A quoted cell can have
+  none outside its quotes, and an unquoted one can't hold a quote, even in an ignored column.
+- The file has to be UTF-8, with commas between cells, a point in decimals, and LF or CR LF after a
+  line.
 - A shot is a whole number from 0, and gives the order of production. Rows may come in any order.
 - One bad row refuses the whole file. So does a blank value, an exponent such as 1e-3, or a second
   reading for the same cavity and shot.

@@ -1,5 +1,6 @@
 // Reads measurements from CSV, and sorts them by cavity and shot.
 import csv
+import unicode
 import ./number { Number }
 
 // The number of a cycle of the machine, which makes one part in each cavity.
@@ -114,7 +115,12 @@ pub fn parse(text: Str) -> Measured {
 
   // `csv.named_reader` would refuse a repeated name even among the columns that are ignored.
   var rows = csv.reader(text, ',')
-  names: List<Text> = if rows.next() { rows.row.map(name => name.trim().lower_ascii()) } else { [] }
+  names: List<Text> = if rows.next() {
+    rows.row.map(name => unicode.trim(name).lower_ascii())
+  } else {
+    []
+  }
+
   sort_each(group_by_cavity(rows, names))
 }
 
@@ -186,9 +192,9 @@ fn read_row(cells: [Text], columns: Columns, line: Size) -> Row? {
   claim if succeeds {
     if result is some(row) {
       cells.size == columns.count
-        and row.cavity == cells[columns.cavity].trim()
-        and parsed_int(cells[columns.shot].trim()) == row.reading.shot
-        and Number.read(cells[columns.value].trim()) == row.reading.value
+        and row.cavity == unicode.trim(cells[columns.cavity])
+        and parsed_int(unicode.trim(cells[columns.shot])) == row.reading.shot
+        and Number.read(unicode.trim(cells[columns.value])) == row.reading.value
     } else {
       every cell in cells { cell.is_blank() }
     }
@@ -197,10 +203,10 @@ fn read_row(cells: [Text], columns: Columns, line: Size) -> Row? {
   if cells.all(cell => cell.is_blank()) { return none }
   if cells.size != columns.count { fail csv.ParseError { line, kind: :wrong_cell_count } }
 
-  shot = parse_shot(cells[columns.shot].trim()) else fail InputError.bad_shot(line)
-  cavity = cells[columns.cavity].trim()
+  shot = parse_shot(unicode.trim(cells[columns.shot])) else fail InputError.bad_shot(line)
+  cavity = unicode.trim(cells[columns.cavity])
   if cavity.is_empty() { fail InputError.blank_cavity(line) }
-  value = Number.read(cells[columns.value].trim()) else fail InputError.bad_value(line)
+  value = Number.read(unicode.trim(cells[columns.value])) else fail InputError.bad_value(line)
   Row { cavity, reading: Reading { shot, value } }
 }
 
