@@ -6,6 +6,24 @@
 - The spec doesn't say whether a user's run rules replace the control limits. They don't: the limits
   are always checked.
 
+The spec is silent on these too. In each, `check` can exit with 0 where an engineer would want an alarm.
+- **Should a baseline file have a checksum?** It has none. Change `"last": 25` to 39 in the README's
+  example, or put a digit before a variance, and alarms vanish. With one, files that are already
+  frozen would have to be frozen again or stay unchecked.
+- **Should a last line with no line break be refused?** It's read, as CSV allows. So in a file that's
+  cut short or still being written, 25.438 can be judged, or frozen, as 25.43. Refusing it would also
+  refuse some editors' and gauges' whole files.
+- **Can the machine's shot counter be reset?** It's assumed not. After a reset, shots up to the
+  stretch's end count as `earlier` and aren't judged, however far out they are. Allowing it takes a
+  time column, or a way to say that a whole file is later.
+- **Is `check` run on one file for each shift?** It remembers nothing, so a run of 12 that's split 6
+  and 6 between two files raises no `7 same-side`. It could take several files, or keep a history.
+- **Should a cavity that's no longer measured be `NOT JUDGED`?** One later reading is enough to be in
+  control, even if the other cavities go on for many shots. The `later` column shows it.
+- **May a cell hold a line break?** It may, as CSV allows. So two ditto marks (`"`) typed by hand in a
+  notes column make one cell of all that's between them, and those rows are never seen. Refusing line
+  breaks would also refuse a spreadsheet's notes of two lines.
+
 ## Rules that must always hold
 1. A reading exactly on a limit is inside it, and one exactly on the mean is on neither side.
    Rounding never tips a reading across.
@@ -47,4 +65,6 @@
 - Overlapping matches of one rule make one alarm, which gives the shot that first completed it.
 - A cavity that isn't in the baseline, or has no later readings, is `NOT JUDGED`.
 - Means, deviations and limits are printed with two more places than the baseline's readings have.
+- An alarm prints the mean as it would a limit: rounded down for a run above it, and up for a run
+  below. So its last digit can differ from the one in `show`.
 - `capability` has no target, so a low index doesn't change its exit code.

@@ -78,14 +78,14 @@ so are `2 of 3 beyond 2`, `4 of 5 beyond 1` and `8 same-side`.
 
 Proved:
 
-- **Readings.** Every row that the CSV library gives is read once, by the header's columns. Unless
-  it's blank, its reading goes to the cavity that it names and to no other, with the exact value of
-  its digits. A cavity's readings are in shot order, and no shot has two.
+- **Readings.** Every row that the CSV library gives after the header is read once, by the header's
+  columns. Unless it's blank, its reading goes to the cavity that it names and to no other, with the
+  exact value of its digits. A cavity's readings are in shot order, and no shot has two.
 - **Ties.** A reading is beyond a limit just when its exact distance from the mean is strictly more
   than the limit's. No reading on a limit or on the mean is blamed for passing it.
 - **Baselines.** Each cavity's mean and variance are exactly those of its own readings in the
   stretch, each counted once, and it has none just when those are too few or all equal. Adding later
-  readings changes nothing.
+  readings changes no cavity's baseline.
 - **The baseline file.** `freeze` saves the baselines of the readings and the stretch that it was
   given, and the only way that the program writes a file is by creating a new one. A file is only
   loaded if each baseline's count and places give its denominators, which holds of every baseline
@@ -100,14 +100,16 @@ Proved:
   complete no pattern. Whatever the rules, `check` reports that all is well only if every cavity is
   in control, and so has no later reading beyond a control limit.
 - **Rounding.** A limit that's rounded for printing gives the same verdict as the true one, for any
-  reading with no more places than it has. Means and deviations are rounded to the nearest.
+  reading with no more places than it has. The table's means and deviations are rounded to the
+  nearest. In an alarm, the mean is rounded as a limit.
 - **Capability.** Cp, Cpl and Cpu are the exact values rounded down to three places, and Cpk is the
   lesser side. There's no index for a tolerance limit that wasn't given.
 
 The proofs stop at the text that comes in and goes out. These are only tested:
 
 - Reading the options, passing them to the right command, and exiting with its code.
-- Splitting a file into rows and cells, and that a well-formed file of readings is never refused.
+- Splitting a file into a header, rows and cells, and that a well-formed file of readings is never
+  refused.
 - Writing and reading the baseline's JSON, including crashes and two runs at once. Only the text of
   its fractions is proved to read back.
 - All that's printed, including which numbers go in which row and column.
@@ -116,7 +118,13 @@ The proofs stop at the text that comes in and goes out. These are only tested:
   that return.
 
 The path from CSV to alarms is also compared with a plain model on generated readings. That a usable
-baseline's variance is positive is checked at run time. A baseline file has no checksum, so a changed
-digit in a numerator or in the stretch isn't noticed.
+baseline's variance is positive is checked at run time.
+
+A verdict is only as good as the files that it's given. These aren't noticed, and can hide an alarm:
+
+- A changed digit in a baseline file's numerators or stretch, since it has no checksum.
+- A file of readings that's cut short, even in the middle of its last value.
+- A shot counter that was reset. A reading is only later if its shot number is past the stretch.
+- A pattern that starts in one file and ends in the next.
 
 Five million readings take about 12 seconds and 500 MB to check.
