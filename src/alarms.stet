@@ -88,8 +88,6 @@ pub proof fn the_same_rule_finds_the_same_patterns(
       limits.the_same_limit_gives_the_same_verdict(first, second, baseline, reading.value)
     }
   }
-
-  prove marks_of(a, baseline, series) == marks_of(b, baseline, series)
 }
 
 // Whether each reading is higher than the one before it, or each is lower.

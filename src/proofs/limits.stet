@@ -37,14 +37,19 @@ proof fn equal_distances_agree(x: Ratio, j: Ratio, k: Ratio, variance: Ratio) {
   require j.bottom > 0, k.bottom > 0, j.top * k.bottom == k.top * j.bottom
   claim x.exceeds(j.times(j).times(variance)) == x.exceeds(k.times(k).times(variance))
 
-  // Scaled by the square of the other's denominator, the two comparisons are the same.
   (left_j, right_j) =
     (x.top * (j.bottom * j.bottom * variance.bottom), j.top * j.top * variance.top * x.bottom)
   (left_k, right_k) =
     (x.top * (k.bottom * k.bottom * variance.bottom), k.top * k.top * variance.top * x.bottom)
+
+  // Scaled by the square of the other's denominator, the two comparisons have the same sides.
   prove left_j * (k.bottom * k.bottom) == left_k * (j.bottom * j.bottom)
   prove right_j * (k.bottom * k.bottom) == right_k * (j.bottom * j.bottom)
+
+  // And the scaling tips neither the first comparison,
   scaling_keeps_order(left_j, right_j, k.bottom * k.bottom)
+
+  // nor the second.
   scaling_keeps_order(left_k, right_k, j.bottom * j.bottom)
 }
 
