@@ -130,6 +130,20 @@ test "one bad row refuses the whole file, so nothing is frozen or judged" with s
   })
 }
 
+test "ditto marks can't swallow the readings between them" with scenarios {
+  with_tool(() => {
+    write_file(
+      "ditto.csv",
+      "shot,cavity,value,note\n4,B,20.1,new resin\n4,A,10.1,\"\n5,A,15.9,x\n5,B,19.9,\"\n",
+    )
+    _ = run_command(freeze_good)
+    expect run_command(
+      each("check base ditto.csv", "freeze ditto.csv --from 4 --to 4 --min-readings 2 -o new")
+    ) == refusal("ditto.csv: line 3: a quote opens a cell that holds a line break")
+    expect read_file("new") is none
+  })
+}
+
 test "every command refuses a baseline with more places than its mean has" with scenarios {
   with_tool(() => {
     _ = run_command(freeze_good)
