@@ -91,6 +91,10 @@ spec fn is_only_column(names: [Text], at: Size, name: Str) -> Bool {
 
 data Row { cavity: Str, reading: Reading }
 
+spec fn is_one_line(cells: [Text]) -> Bool {
+  every cell in cells { not cell.bytes.has('\n') and not cell.bytes.has('\r') }
+}
+
 // The readings in these rows that name the cavity.
 spec fn readings_of(cavity: Str, rows: [CallOf<read_row>]) -> [Reading] {
   rows.flat_map(call => if call.result is some(some(row)) and row.cavity == cavity {
@@ -111,6 +115,11 @@ pub fn parse(text: Str) -> Measured {
         readings_of(cavity, read_row.calls).is_empty()
       }
     }
+  }
+
+  // No row, not even the header or a blank one, runs over a line break and hides the next line.
+  claim if succeeds {
+    every csv.Reader.next(reader) returned has_row { not has_row or is_one_line(reader.row) }
   }
 
   // `csv.named_reader` would refuse a repeated name even among the columns that are ignored.

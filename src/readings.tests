@@ -131,3 +131,51 @@ test "other columns and blank rows change nothing, wherever they are" (
 
   expect summary(rows.map(cells => cells.join(",")).join("\n")) == ["A: 7=1.5", "B: 8=2"]
 }
+
+// What people type in a column of notes. It's whole if it leaves no quote unmatched.
+table Note | text: Str         | is_whole: Bool {
+  empty    | ""                | true
+  plain    | "new resin"       | true
+  quoted   | `"ok, 2"" gauge"` | true
+  ditto    | `"`               | false
+  opening  | `"see`            | false
+  closing  | `below"`          | false
+  doubled  | `"2""`            | false
+}
+
+type Line = reading(Note) | note_alone(Note) | empty
+type Lines = List<Line> where it.size <= 6
+
+test "every line is one reading or is blank, or else the first that isn't is named" (
+  heading: Note,
+  lines: Lines,
+) {
+  ending = each("\n", "\r\n")
+  var text = "shot,cavity,value,{heading.text}{ending}", shots = List<Int>()
+  var first_bad: Int? = if heading.is_whole { none } else { 1 }
+  for at, line in lines {
+    line_number = at + 2
+    match line {
+      :reading(note) => {
+        text.add("{line_number},A,1,{note.text}")
+        shots.push(line_number)
+        if not note.is_whole { first_bad = first_bad else line_number }
+      }
+      :note_alone(note) => {
+        text.add(",,,{note.text}")
+        if note != :empty { first_bad = first_bad else line_number }
+      }
+      :empty => {}
+    }
+
+    text.add(ending)
+  }
+
+  measured = parse(text) catch e {
+    expect first_bad is some(bad) and "{e} ".replace(":", " ").contains("line {bad} ")
+    return
+  }
+
+  expect first_bad is none
+  expect (measured.get("A") else Series.empty()).readings.map(each => each.shot) == shots
+}
