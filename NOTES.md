@@ -20,9 +20,6 @@ The spec is silent on these too. In each, `check` can exit with 0 where an engin
   and 6 between two files raises no `7 same-side`. It could take several files, or keep a history.
 - **Should a cavity that's no longer measured be `NOT JUDGED`?** One later reading is enough to be in
   control, even if the other cavities go on for many shots. The `later` column shows it.
-- **May a cell hold a line break?** It may, as CSV allows. So two ditto marks (`"`) typed by hand in a
-  notes column make one cell of all that's between them, and those rows are never seen. Refusing line
-  breaks would also refuse a spreadsheet's notes of two lines.
 
 ## Rules that must always hold
 1. A reading exactly on a limit is inside it, and one exactly on the mean is on neither side.
@@ -36,6 +33,7 @@ The spec is silent on these too. In each, `check` can exit with 0 where an engin
 8. Each row's reading goes to its own cavity, whose readings are in shot order, one for each shot.
 9. None of my rules is dropped, and the control limits are always checked.
 10. A printed limit gives the same verdict as the true one, for a reading with no more places.
+11. In a file that's accepted, every line after the header is read as one reading, or is blank.
 
 ## Other rules
 - Columns are found by name, in any case and order, and others are ignored, whatever they're called.
@@ -43,6 +41,8 @@ The spec is silent on these too. In each, `check` can exit with 0 where an engin
 - A blank row is skipped. Any other has to have as many cells as the header.
 - Spaces around a cell are dropped, including no-break and other Unicode ones. A quoted cell can have
   none outside its quotes, and an unquoted one can't hold a quote, even in an ignored column.
+- No cell may hold a line break (an LF or a CR), in any column or in the header, so a real note of two
+  lines is refused too. The message gives the line where that cell starts.
 - The file has to be UTF-8, with commas between cells, a point in decimals, and LF or CR LF after a
   line.
 - A shot is a whole number from 0, and gives the order of production. Rows may come in any order.

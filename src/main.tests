@@ -27,6 +27,11 @@ const good_table = """
 
   """
 
+// A file that an earlier version froze. A has mean 10 and B has mean 20, each with deviation 1.
+const old_baseline = `{"stretch": {"first": 1, "last": 3}, "min_readings": 3, "cavities": {`
+  + `"A": {"count": 3, "places": 1, "baseline": {"usable": {"mean": "300/30", "variance": "1800/1800"}}},`
+  + `"B": {"count": 3, "places": 1, "baseline": {"usable": {"mean": "600/30", "variance": "1800/1800"}}}}}`
+
 fn with_tool(scene: fn()) {
   scenarios.run(main, autostart: false, files: [("good.csv", good)], scene)
 }
@@ -309,10 +314,16 @@ test "a misspelled rule is refused" with scenarios {
 
 test "a cavity's name can't forge a line of the report" with scenarios {
   with_tool(() => {
-    name = "\"A\nforged\""
+    // A terminal takes this for a new line, though a file doesn't.
+    name = "A\u{1b}Eforged"
     write_file("good.csv", good.replace("A", name))
     report = check_rows("4,{name},11\n").stdout
-    expect report.contains("ALARM") and not report.contains("\nforged")
+    expect report.contains("ALARM") and not report.contains("\u{1b}")
+
+    // Only a baseline can bring a name with a real line break.
+    write_file("old", old_baseline.replace(`"A"`, `"A\nforged"`))
+    shown = run_command(each("show old", "check old good.csv")).stdout
+    expect shown.contains("forged") and not shown.contains("\nforged")
   })
 }
 

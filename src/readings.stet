@@ -20,6 +20,7 @@ pub type Measured = Map<Text, Series>
 pub type InputError =
   | missing_column(name: Text)
   | repeated_column(name: Text)
+  | line_break(line: Size)
   | bad_shot(line: Size)
   | blank_cavity(line: Size)
   | bad_value(line: Size)
@@ -30,6 +31,7 @@ pub InputError is Shown {
     match self {
       :missing_column(name) => "the header has no column called {name}"
       :repeated_column(name) => "the header has more than one column called {name}"
+      :line_break(line) => "line {line}: a quote opens a cell that holds a line break"
       :bad_shot(line) => "line {line}: the shot must be a whole number, 0 or more"
       :blank_cavity(line) => "line {line}: the cavity is blank"
       :bad_value(line) => "line {line}: the value must be a decimal number, such as 12.05"
@@ -124,13 +126,28 @@ pub fn parse(text: Str) -> Measured {
 
   // `csv.named_reader` would refuse a repeated name even among the columns that are ignored.
   var rows = csv.reader(text, ',')
-  names: List<Text> = if rows.next() {
+  names: List<Text> = if next_row(edit rows) {
     rows.row.map(name => unicode.trim(name).lower_ascii())
   } else {
     []
   }
 
   sort_each(group_by_cavity(rows, names))
+}
+
+// A row has to be one line, or two stray quotes would make one cell of all the rows between them.
+fn next_row(edit rows: csv.Reader) -> Bool {
+  has_row = rows.next() catch e {
+    // If the row had already run over a line, that's the first thing wrong with it.
+    if e.line > rows.line { fail InputError.line_break(rows.line) }
+    fail e
+  }
+
+  if has_row and rows.row.any(cell => cell.has('\n') or cell.has('\r')) {
+    fail InputError.line_break(rows.line)
+  }
+
+  has_row
 }
 
 fn group_by_cavity(take rows: csv.Reader, names: [Text]) -> Map<Text, List<Reading>> {
@@ -151,7 +168,7 @@ fn group_by_cavity(take rows: csv.Reader, names: [Text]) -> Map<Text, List<Readi
 
   columns = find_columns(names)
   var by_cavity = Map<Text, List<Reading>>()
-  while rows.next() {
+  while next_row(edit rows) {
     invariant read_row.calls.size == csv.Reader.next.calls.size
     invariant every cavity: Text {
       (by_cavity.get(cavity) else []) == readings_of(cavity, read_row.calls)

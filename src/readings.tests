@@ -43,6 +43,25 @@ test "a bad row is refused, with its line" {
   expect parse(header + "2,A,1,5") fails csv.ParseError { line: 3, kind: :wrong_cell_count }
 }
 
+test "no cell may hold a line break, in any column or in the header" {
+  cut = each("\n", "\r\n", "\r")
+  expect parse(
+    each("shot,cavity,value,\"by{cut}whom\"\n", "\"shot{cut}\",cavity,value\n")
+  ) fails InputError.line_break(1)
+
+  row = each(`"2|",A,1,`, `2,"A|B",1,`, `2,A,"|1",`, `2,A,1,"two|lines"`, `,,,"|"`)
+  expect parse(
+    "shot,cavity,value,note\n1,A,1,\n\n{row.replace("|", cut)}\n"
+  ) fails InputError.line_break(4)
+}
+
+test "a stray quote is blamed on its own line, whatever comes after it" {
+  later = each(`"`, `"ok"`, `2" gauge`, `","`)
+  expect parse(
+    "shot,cavity,value,note\n1,A,1,\"\n2,A,9,x\n3,A,1,{later}\n"
+  ) fails InputError.line_break(2)
+}
+
 test "a missing column is refused" {
   expect parse("shot,value\n") fails InputError.missing_column("cavity")
   expect parse("") fails InputError.missing_column("shot")
