@@ -1,25 +1,7 @@
 # Notes
 
 ## Open questions
-- The spec doesn't say whose mean and deviation the capability indices use. They use the frozen
-  baseline's, so they describe the good stretch, and don't fall as a cavity drifts.
-- The spec doesn't say whether a user's run rules replace the control limits. They don't: the limits
-  are always checked.
-
-The spec is silent on these too. In each, `check` can exit with 0 where an engineer would want an alarm.
-- **Should a baseline file have a checksum?** It has none. Change `"last": 25` to 39 in the README's
-  example, or put a digit before a variance, and alarms vanish. With one, files that are already
-  frozen would have to be frozen again or stay unchecked.
-- **Should a last line with no line break be refused?** It's read, as CSV allows. So in a file that's
-  cut short or still being written, 25.438 can be judged, or frozen, as 25.43. Refusing it would also
-  refuse some editors' and gauges' whole files.
-- **Can the machine's shot counter be reset?** It's assumed not. After a reset, shots up to the
-  stretch's end count as `earlier` and aren't judged, however far out they are. Allowing it takes a
-  time column, or a way to say that a whole file is later.
-- **Is `check` run on one file for each shift?** It remembers nothing, so a run of 12 that's split 6
-  and 6 between two files raises no `7 same-side`. It could take several files, or keep a history.
-- **Should a cavity that's no longer measured be `NOT JUDGED`?** One later reading is enough to be in
-  control, even if the other cavities go on for many shots. The `later` column shows it.
+None.
 
 ## Rules that must always hold
 1. A reading exactly on a limit is inside it, and one exactly on the mean is on neither side.
@@ -34,6 +16,8 @@ The spec is silent on these too. In each, `check` can exit with 0 where an engin
 9. None of my rules is dropped, and the control limits are always checked.
 10. A printed limit gives the same verdict as the true one, for a reading with no more places.
 11. In a file that's accepted, every line after the header is read as one reading, or is blank.
+12. How the same readings are split among files never changes a baseline, an alarm or a verdict.
+13. A baseline with a checksum is used just as it was frozen, or it's refused.
 
 ## Other rules
 - Columns are found by name, in any case and order, and others are ignored, whatever they're called.
@@ -48,6 +32,12 @@ The spec is silent on these too. In each, `check` can exit with 0 where an engin
 - A shot is a whole number from 0, and gives the order of production. Rows may come in any order.
 - One bad row refuses the whole file. So does a blank value, an exponent such as 1e-3, or a second
   reading for the same cavity and shot.
+- Several files are read as one, with all their rows in the order given. Each has its own header, and
+  one with only a header adds nothing. The first bad file refuses the whole run, and is named.
+- A cavity and shot that's in two files is refused, even with equal values, and both files are named.
+  `-` can be given only once.
+- A file of readings that doesn't end in a line break gets a warning that it may be cut short. It's
+  read or refused just as it would be without the warning.
 - Cavities are told apart by their exact names, so `1` isn't `01`. They're listed in the order that
   the frozen readings first named them, and then come any new ones.
 - The stretch includes both of its ends, and can't end after the last shot in the readings.
@@ -56,15 +46,20 @@ The spec is silent on these too. In each, `check` can exit with 0 where an engin
 - A baseline file is refused as damaged unless each cavity's count and places give the denominators
   of its mean and variance, and its count agrees with whether it's too short. So its fractions can't
   be reduced by hand. There's no limit on the places that real readings may have.
-- `check` judges only shots after the stretch, and counts the rest as `earlier`. So shot numbers have
-  to keep rising after the stretch, even if the machine's counter is reset.
-- `check` remembers nothing between runs, so a pattern is only found within one file.
+- A baseline file is also refused as damaged if it doesn't match its checksum. That covers all that it
+  says and the order of its cavities, but not how the JSON is laid out. A file with no checksum is
+  taken for an older one, and opens with a warning.
+- `check` judges only shots after the stretch, and counts the rest as `earlier`. Shot numbers are the
+  mold's lifetime count, and are never reset.
+- `check` remembers nothing between runs, so a pattern is only found within the files of one run.
 - "In a row" counts a cavity's readings, so a shot that wasn't measured doesn't end a run.
 - "2 of 3" is raised by a reading that counts, as soon as there are two, even with no third yet.
 - A rule that's given twice is printed with its first spelling, and the control limits come first.
 - Overlapping matches of one rule make one alarm, which gives the shot that first completed it.
-- A cavity that isn't in the baseline, or has no later readings, is `NOT JUDGED`.
+- A cavity that isn't in the baseline, or has no later readings, is `NOT JUDGED`. Any other with a
+  usable baseline is judged on the later readings that it has, however few.
 - Means, deviations and limits are printed with two more places than the baseline's readings have.
 - An alarm prints the mean as it would a limit: rounded down for a run above it, and up for a run
   below. So its last digit can differ from the one in `show`.
-- `capability` has no target, so a low index doesn't change its exit code.
+- `capability` describes the frozen stretch, so its indices don't fall as a cavity drifts. It has no
+  target, so a low index doesn't change its exit code.
