@@ -123,7 +123,8 @@ baseline's variance is positive is checked at run time.
 A verdict is only as good as the files that it's given. These aren't noticed, and can hide an alarm:
 
 - A changed digit in a baseline file's numerators or stretch, since it has no checksum.
-- A file of readings that's cut short, even in the middle of its last value.
+- A file of readings that's cut short between two lines. A cut anywhere else leaves it with no last
+  line break, which gets a warning on standard error.
 - A shot counter that was reset. A reading is only later if its shot number is past the stretch.
 - A pattern that starts in one file and ends in the next.
 

@@ -64,9 +64,16 @@ table Status | exit_code: u8 {
 // A failure, in words for the user.
 data Problem { message: Text }
 
+fn warn(message: Str) { Log.line("drift: warning: {system.unquoted_line(message)}") }
+
 fn load_readings(file: cli.FileOrDash) -> Measured {
   bytes = io.reader_or_stdin(file.path()).read_all() catch e {
     fail Problem { message: "{e.unquoted()}" }
+  }
+
+  // This comes first, since a cut may also be why the file is refused.
+  if not bytes.ends_with("\n") {
+    warn("{file.text()} doesn't end in a line break, so it may be cut short")
   }
 
   text = bytes.utf8() else fail Problem { message: "{file.text()}: it isn't UTF-8 text" }

@@ -112,7 +112,7 @@ test "bad input is refused, with the reason" with scenarios {
     expect run_command(freeze_good).stderr.contains("line 8")
     write_file("good.csv", "shot,cavity,value\n")
     expect run_command(freeze_good) == refusal("good.csv: there are no readings")
-    write_file("good.csv", [0xff, 0xfe])
+    write_file("good.csv", [0xff, 0xfe, '\n'])
     expect run_command(freeze_good) == refusal("good.csv: it isn't UTF-8 text")
     expect read_file("base") is none
   })
@@ -189,6 +189,38 @@ test "readings on the limits are in control" with scenarios {
 
         """,
     }
+  })
+}
+
+fn cut_warning(file: Str) -> Text {
+  "drift: warning: {file} doesn't end in a line break, so it may be cut short\n"
+}
+
+test "a file with no last line break gets a warning, and the same answer" with scenarios {
+  with_tool(() => {
+    expect run_command("freeze - --from 1 --to 3 --min-readings 3 -o base", input: good.trim_end())
+      == CommandResult { stdout: good_table, stderr: cut_warning("-") }
+
+    // These are in control, out of control, not judged and refused.
+    text = "shot,cavity,value" + each("\n4,A,10.1\n4,B,23", "\n4,A,11", "", "\n4,A")
+    write_file("live.csv", text + each("\n", "\r\n"))
+    whole = run_command("check base live.csv")
+    expect not whole.stderr.contains("cut short")
+
+    write_file("live.csv", text)
+    expect run_command("check base live.csv")
+      == CommandResult { ..whole, stderr: cut_warning("live.csv") + whole.stderr }
+  })
+}
+
+test "a file that's cut anywhere but between lines gets a warning" with scenarios {
+  with_tool(() => {
+    _ = run_command(freeze_good)
+    text = "shot,cavity,value,note\r\n4,A,10.38,\"5 µm\"\r\n"
+    size = each(0..=text.size)
+    write_file("live.csv", text.bytes[..size])
+    expect run_command("check base live.csv").stderr.starts_with(cut_warning("live.csv"))
+      == (size != 24 and size != text.size)
   })
 }
 
