@@ -40,6 +40,9 @@ pub InputError is Shown {
   }
 }
 
+// A cavity and shot that's in two files, which are given by their positions.
+pub data Overlap { cavity: Text, shot: Shot, first: Size, second: Size }
+
 pub fn Series.empty() -> Series { Series { readings: [] } }
 
 // Sorts a cavity's readings by shot.
@@ -179,6 +182,64 @@ fn group_by_cavity(take rows: csv.Reader, names: [Text]) -> Map<Text, List<Readi
   }
 
   by_cavity
+}
+
+pub spec fn readings_in(cavity: Str, files: [Measured]) -> [Reading] {
+  files.flat_map(file => if file.get(cavity) is some(series) { series.readings } else { [] })
+}
+
+// Joins several files' readings, with the cavities in the order that the files first name them.
+pub fn combine(take files: List<Measured>) -> Measured {
+  // A cavity gets its own readings from every file, each once, and no others.
+  claim if succeeds {
+    every cavity: Text {
+      if result.get(cavity) is some(series) {
+        is_permutation(series.readings, readings_in(cavity, old files))
+      } else {
+        readings_in(cavity, old files).is_empty()
+      }
+    }
+  }
+
+  // The readings are moved, since a copy would double the memory. So just their shots are kept, to
+  // say where a repeat came from.
+  shots = files.map(file => shots_by_cavity(file))
+  sort_each(gather(files)) catch InputError.repeated_shot(cavity, shot) {
+    fail find_overlap(shots, cavity, shot)
+  }
+}
+
+fn gather(take files: List<Measured>) -> Map<Text, List<Reading>> {
+  claim every cavity: Text {
+    (result.get(cavity) else []) == readings_in(cavity, old files)
+  }
+
+  var by_cavity = Map<Text, List<Reading>>()
+  for file in take files {
+    for cavity, series in take file {
+      by_cavity.get_or_insert(cavity, []).append(take series.readings)
+    }
+  }
+
+  by_cavity
+}
+
+type Shots = Map<Text, List<Shot>>
+
+fn shots_by_cavity(file: Measured) -> Shots {
+  var shots = Shots()
+  for cavity, series in file { shots[cavity] = series.readings.map(reading => reading.shot) }
+  shots
+}
+
+fn find_overlap(files: [Shots], cavity: Str, shot: Shot) -> Overlap {
+  var holders = List<Size>()
+  for at, file in files {
+    if file.get(cavity) is some(shots) and shots.has(shot) { holders.push(at) }
+  }
+
+  [first, second, ..] = holders else panic("no one file has a shot twice")
+  Overlap { cavity, shot, first, second }
 }
 
 fn sort_each(take by_cavity: Map<Text, List<Reading>>) -> Measured {
