@@ -4,8 +4,8 @@ A command that checks each cavity of an injection mold for drift. It freezes eac
 standard deviation and control limits from a stretch of good production, applies run rules to later
 readings, and reports capability. It never uses floating point.
 
-Build it with `stet release -o out/drift`. Readings are a CSV file with the columns `shot`, `cavity`
-and `value`, or `-` for standard input. A value is a plain decimal of any length.
+Build it with `stet release -o out/drift`. Readings are CSV files with the columns `shot`, `cavity`
+and `value`. A value is a plain decimal of any length.
 
 ```
 $ out/drift freeze examples/caps.csv --from 1 --to 25 -o caps.json
@@ -45,6 +45,9 @@ cavity  readings     Cp    Cpl    Cpu    Cpk
 3             25  1.979  1.492  2.465  1.492
 4             25  1.636  1.562  1.709  1.562
 ```
+
+`freeze` and `check` take one or more files, as in `check caps.json mon.csv tue.csv`, and read them as
+one, so a run is found across a shift change. One of them may be `-`, for standard input.
 
 `out/drift show caps.json` prints the first table again. The exit code is 0 if all is well, 1 for an
 alarm, 2 for an error, and 3 if there's no alarm but some cavity couldn't be judged.
@@ -126,6 +129,6 @@ A verdict is only as good as the files that it's given. These aren't noticed, an
 - A file of readings that's cut short between two lines. A cut anywhere else leaves it with no last
   line break, which gets a warning on standard error.
 - A shot counter that was reset. A reading is only later if its shot number is past the stretch.
-- A pattern that starts in one file and ends in the next.
+- A pattern that starts in a file which this run of `check` wasn't given.
 
 Five million readings take about 12 seconds and 500 MB to check.

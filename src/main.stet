@@ -15,12 +15,15 @@ import ./rules
 claim never uses files except [files.read, io.save_new]
 
 // Checks each cavity of an injection mold for drift from a frozen baseline.
-// READINGS is a CSV file with the columns shot, cavity and value, or - for standard input.
+// READINGS are CSV files with the columns shot, cavity and value. One may be - for standard input.
 type Command =
-  | freeze(readings: cli.FileOrDash, FreezeOptions)  // freeze baselines from good production
+  | freeze(readings: Files, FreezeOptions)  // freeze baselines from good production
   | show(baseline: cli.File)  // print the baselines and control limits
-  | check(baseline: cli.File, readings: cli.FileOrDash, CheckOptions)  // judge later readings
+  | check(baseline: cli.File, readings: Files, CheckOptions)  // judge later readings
   | capability(baseline: cli.File, ToleranceOptions)  // print Cp, Cpl, Cpu and Cpk
+
+type Files = List<cli.FileOrDash>
+  where it.size > 0, it.count(file => file.file() is none) <= 1, "can have - only once"
 
 data FreezeOptions {
   first: Shot,                     // the first shot of good production
@@ -66,7 +69,26 @@ data Problem { message: Text }
 
 fn warn(message: Str) { Log.line("drift: warning: {system.unquoted_line(message)}") }
 
-fn load_readings(file: cli.FileOrDash) -> Measured {
+fn load_readings(files: Files) -> Measured {
+  // Every file is read once, in the order given, and the answer is all of them joined.
+  claim before load_file(file) { file == files[load_file.calls.size] }
+  claim if succeeds {
+    load_file.calls.size == files.size
+      and last readings.combine(parts) returned joined
+      and identical(parts, load_file.calls.filter_map(call => call.result))
+      and identical(result, joined)
+  }
+
+  parsed = files.map(file => load_file(file))
+  readings.combine(parsed) catch e {
+    fail Problem {
+      message: "cavity {e.cavity} has a reading for shot {e.shot} in both "
+        + "{files[e.first].text()} and {files[e.second].text()}",
+    }
+  }
+}
+
+fn load_file(file: cli.FileOrDash) -> Measured {
   bytes = io.reader_or_stdin(file.path()).read_all() catch e {
     fail Problem { message: "{e.unquoted()}" }
   }
@@ -121,12 +143,12 @@ fn drift_status(findings: Findings) -> Status {
   if findings.all((_, finding) => finding.verdict is :in_control) { :fine } else { :incomplete }
 }
 
-fn freeze(file: cli.FileOrDash, options: FreezeOptions) -> Status {
+fn freeze(files: Files, options: FreezeOptions) -> Status {
   // What's saved is the baseline of these readings over the chosen stretch, under the chosen name.
   claim before io.save_new(path, saved) {
     path == options.out.path()
       and last load_readings(source) returned measured
-      and source == file
+      and source == files
       and last mold.freeze(used, stretch, min_readings) returned frozen
       and identical(used, measured)
       and stretch.first == options.first
@@ -137,10 +159,10 @@ fn freeze(file: cli.FileOrDash, options: FreezeOptions) -> Status {
 
   claim if succeeds { io.save_new returned _ }
 
-  measured = load_readings(file)
+  measured = load_readings(files)
   stretch = Stretch { first: options.first, last: options.last }
   frozen = mold.freeze(measured, stretch, options.min_readings) catch e {
-    fail Problem { message: "{file.text()}: {e}" }
+    fail Problem { message: "{files.map(file => file.text()).join(", ")}: {e}" }
   }
 
   if frozen.usable_count() == 0 {
@@ -157,13 +179,13 @@ fn show(frozen: Mold) -> Status {
   baseline_status(frozen)
 }
 
-fn check(frozen: Mold, file: cli.FileOrDash, options: CheckOptions) -> Status {
+fn check(frozen: Mold, files: Files, options: CheckOptions) -> Status {
   // The exit code is that of these readings' verdicts, under the user's rules.
   claim if succeeds {
     last rules.rule_set(patterns) returned chosen
       and patterns == options.patterns
       and last load_readings(source) returned measured
-      and source == file
+      and source == files
       and result == drift_status(monitor.check(frozen, measured, chosen))
   }
 
@@ -174,7 +196,7 @@ fn check(frozen: Mold, file: cli.FileOrDash, options: CheckOptions) -> Status {
   }
 
   chosen = rules.rule_set(options.patterns) catch e { fail Problem { message: "{e}" } }
-  findings = monitor.check(frozen, load_readings(file), chosen)
+  findings = monitor.check(frozen, load_readings(files), chosen)
   print(report.drift(frozen, findings))
   drift_status(findings)
 }
@@ -186,9 +208,9 @@ fn show_capability(frozen: Mold, options: ToleranceOptions) -> Status {
 
 fn run(command: Command) -> Status {
   match command {
-    :freeze(file, options) => freeze(file, options)
+    :freeze(files, options) => freeze(files, options)
     :show(file) => show(load_baselines(file))
-    :check(saved, file, options) => check(load_baselines(saved), file, options)
+    :check(saved, files, options) => check(load_baselines(saved), files, options)
     :capability(file, options) => show_capability(load_baselines(file), options)
   }
 }

@@ -359,6 +359,146 @@ test "a cavity's name can't forge a line of the report" with scenarios {
   })
 }
 
+const freeze_shifts = "freeze first.csv second.csv --from 1 --to 3 --min-readings 3 -o base"
+
+fn with_shifts(scene: fn()) {
+  with_tool(() => {
+    write_file("first.csv", "shot,cavity,value\n1,A,9.0\n1,B,19.0\n2,A,10.0\n")
+    write_file(
+      "second.csv",
+      "Value,Cavity,Shot,note\n20.0,B,2,\"ok, 2\"\" gauge\"\n21.0,B,3,\n11.0,A,3,\n",
+    )
+    write_file("idle.csv", "shot,cavity,value\n")
+    scene()
+  })
+}
+
+const shifts_table = """
+  Baseline: shots 1 to 3
+
+  cavity  readings    mean     sd  lower limit  upper limit
+  A              3  10.000  1.000        7.000       13.000
+  B              3  20.000  1.000       17.000       23.000
+
+  """
+
+test "a baseline is frozen from several files, each with its own header" with scenarios {
+  with_shifts(() => {
+    expect run_command(freeze_shifts) == CommandResult { stdout: shifts_table }
+    expect run_command("freeze first.csv idle.csv --from 1 --to 3 -o new")
+      == refusal("first.csv, idle.csv: the readings end at shot 2, before the stretch does")
+  })
+}
+
+test "a run is found across a shift change" with scenarios {
+  with_shifts(() => {
+    _ = run_command(freeze_shifts)
+    write_file(
+      "tue.csv",
+      "Value,Cavity,Shot\n10.5,A,8\n20.0,B,8\n10.2,A,9\n20.3,B,9\n"
+        + "10.6,A,10\n19.7,B,10\n10.1,A,11\n20.1,B,11\n",
+    )
+    monday = "shot,cavity,value\n4,A,10.1\n4,B,20.1\n5,A,10.4\n5,B,19.9\n"
+      + "6,A,10.2\n6,B,20.2\n7,A,10.3\n7,B,19.8\n"
+    files = each("tue.csv idle.csv -", "idle.csv - tue.csv")
+    expect run_command("check base {files} --rule '7 same-side'", input: monday) == CommandResult {
+      exit_code: 1,
+      stdout: """
+        Baseline: shots 1 to 3. Only later shots are judged.
+
+        ALARM cavity A, shot 10: 7 in a row above the mean (10.000)
+          shot 4: 10.1, shot 5: 10.4, shot 6: 10.2, shot 7: 10.3, shot 8: 10.5
+          shot 9: 10.2, shot 10: 10.6, shot 11: 10.1
+
+        cavity  earlier  later  verdict
+        A             0      8  OUT OF CONTROL: 1 alarm, starting at shot 10
+        B             0      8  in control
+
+        """,
+    }
+  })
+}
+
+test "one bad file refuses the whole run, and is named with its own line" with scenarios {
+  with_shifts(() => {
+    _ = run_command(freeze_shifts)
+    (text, message) = each(
+      ("shot,cavity,value\n4,A,10\n5,,10\n", "bad.csv: line 3: the cavity is blank"),
+      (
+        "shot,cavity,value,\"checked\r\nby\"\r\n4,A,10.1,QC\r\n",
+        "bad.csv: line 1: a quote opens a cell that holds a line break",
+      ),
+      (
+        "shot,cavity,value\n4,A,10\n4,A,10\n",
+        "bad.csv: cavity A has more than one reading for shot 4",
+      ),
+      (
+        "shot,cavity,value\n4,A,10\n2,A,10.0\n",
+        "cavity A has a reading for shot 2 in both first.csv and bad.csv",
+      ),
+    )
+    write_file("bad.csv", text)
+    files = "idle.csv first.csv second.csv bad.csv idle.csv"
+    expect run_command(
+      each("check base {files}", "freeze {files} --from 1 --to 3 --min-readings 3 -o new")
+    ) == refusal(message)
+    expect read_file("new") is none
+  })
+}
+
+test "it takes at least one file, and standard input at most once" with scenarios {
+  with_shifts(() => {
+    _ = run_command(freeze_shifts)
+    (files, reason) =
+      each(("", "READINGS"), ("- -", "- only once"), ("- idle.csv -", "- only once"))
+    result = run_command(
+      each("check base {files}", "freeze {files} --from 1 --to 3 --min-readings 3 -o new"),
+      input: good,
+    )
+    expect result.exit_code == 2 and result.stdout.is_empty() and result.stderr.contains(reason)
+    expect read_file("new") is none
+  })
+}
+
+test "each file that may be cut short gets its own warning" with scenarios {
+  with_shifts(() => {
+    _ = run_command(freeze_shifts)
+    write_file("live.csv", "shot,cavity,value\n4,A,10.1")
+    result = run_command("check base live.csv idle.csv -", input: "shot,cavity,value\n4,B,23")
+    expect result.exit_code == 0 and result.stderr == cut_warning("live.csv") + cut_warning("-")
+  })
+}
+
+// For each shot, which of three files has it, and the two cavities' values.
+type Shift = Int where 0 <= it <= 2
+type Value = Int where 0 <= it <= 9
+type Shots = List<(Shift, Value, Value)> where 4 <= it.size <= 16
+
+test "how the readings are split among files changes no baseline, alarm or verdict" (shots: Shots)
+    with scenarios {
+  with_tool(() => {
+    var whole = "shot,cavity,value\n"
+    var parts = List<Text>.filled(3, whole)
+    for shot, (shift, a, b) in shots {
+      rows = "{shot},A,{a}\n{shot},B,0.{b}\n"
+      whole.add(rows)
+      parts[shift].add(rows)
+    }
+
+    write_file("whole.csv", whole)
+    for shift, part in parts { write_file("{shift}.csv", part) }
+
+    options = "--from 0 --to 2 --min-readings 3"
+    expect run_command("freeze 0.csv 1.csv 2.csv {options} -o split")
+      == run_command("freeze whole.csv {options} -o base")
+    expect read_file("split") == read_file("base")
+
+    patterns = "-r '2 same-side' -r '3 trending'"
+    expect run_command("check base 0.csv 1.csv 2.csv {patterns}")
+      == run_command("check base whole.csv {patterns}")
+  })
+}
+
 test "capability prints each cavity's indices" with scenarios {
   with_tool(() => {
     _ = run_command(freeze_good)

@@ -24,7 +24,6 @@ pub type InputError =
   | bad_shot(line: Size)
   | blank_cavity(line: Size)
   | bad_value(line: Size)
-  | repeated_shot(cavity: Text, shot: Shot)
 
 pub InputError is Shown {
   fn text(self) -> Text {
@@ -35,8 +34,15 @@ pub InputError is Shown {
       :bad_shot(line) => "line {line}: the shot must be a whole number, 0 or more"
       :blank_cavity(line) => "line {line}: the cavity is blank"
       :bad_value(line) => "line {line}: the value must be a decimal number, such as 12.05"
-      :repeated_shot(cavity, shot) => "cavity {cavity} has more than one reading for shot {shot}"
     }
+  }
+}
+
+pub data RepeatedShot { cavity: Text, shot: Shot }
+
+pub RepeatedShot is Shown {
+  fn text(self) -> Text {
+    "cavity {@cavity} has more than one reading for shot {@shot}"
   }
 }
 
@@ -53,7 +59,7 @@ pub fn Series.of(cavity: Str, take readings: List<Reading>) -> Series {
   readings.sort_by_int(reading => reading.shot)
   for i in 1..readings.size {
     shot = readings[i].shot
-    if shot == readings[i - 1].shot { fail InputError.repeated_shot(cavity, shot) }
+    if shot == readings[i - 1].shot { fail RepeatedShot { cavity, shot } }
   }
 
   Series { readings }
@@ -204,9 +210,7 @@ pub fn combine(take files: List<Measured>) -> Measured {
   // The readings are moved, since a copy would double the memory. So just their shots are kept, to
   // say where a repeat came from.
   shots = files.map(file => shots_by_cavity(file))
-  sort_each(gather(files)) catch InputError.repeated_shot(cavity, shot) {
-    fail find_overlap(shots, cavity, shot)
-  }
+  sort_each(gather(files)) catch e { fail find_overlap(shots, e.cavity, e.shot) }
 }
 
 fn gather(take files: List<Measured>) -> Map<Text, List<Reading>> {

@@ -81,16 +81,16 @@ test "a row has to be as wide as the header, even if our cells are all there" {
 }
 
 test "a cavity can't have two readings for one shot, even equal ones" {
-  expect parse("shot,cavity,value\n1,A,1\n2,A,1\n1,B,1\n1,A,1\n") fails InputError.repeated_shot(
-    "A",
-    1,
-  )
+  expect parse("shot,cavity,value\n1,A,1\n2,A,1\n1,B,1\n1,A,1\n") fails RepeatedShot {
+    cavity: "A",
+    shot: 1,
+  }
 }
 
 test "a series is in the order of its shots, and not of their digits" {
   expect summary("shot,cavity,value\n{Int.max_value()},A,1\n10,A,2\n0,A,3\n09,A,4\n")
     == ["A: 0=3 9=4 10=2 {Int.max_value()}=1"]
-  expect parse("shot,cavity,value\n7,A,1\n+07,A,2\n") fails InputError.repeated_shot("A", 7)
+  expect parse("shot,cavity,value\n7,A,1\n+07,A,2\n") fails RepeatedShot { cavity: "A", shot: 7 }
 }
 
 // Names that a careless comparison would take for one another.
@@ -236,7 +236,7 @@ test "several files are read as one file of all their rows" (
   }
 
   joined = combine(files) catch Overlap { cavity, shot, first, second } {
-    expect parse(whole) fails InputError.repeated_shot(cavity, shot)
+    expect parse(whole) fails RepeatedShot { cavity, shot }
     expect first < second and [first, second].all(file => {
       distinct.any(row => row.0 == file and row.1.text == cavity and row.2 == shot)
     })

@@ -21,3 +21,14 @@ code=0
 test "$code" = 1
 test "$(grep -c 'in control$' out)" = 31
 grep -q '^17 .* OUT OF CONTROL: 670 alarms, starting at shot 15001$' out
+
+# The same readings, in a file for each of 400 shifts, get the same report.
+awk -F, 'NR == 1 { header = $0; next }
+  { file = sprintf("shift-%03d.csv", int(($1 - 1) / 40)) }
+  file != current { close(current); current = file; print header > file }
+  { print > file }' readings.csv
+
+code=0
+"$PROGRAM" check base.json shift-*.csv > split || code=$?
+test "$code" = 1
+cmp out split
