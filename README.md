@@ -77,6 +77,15 @@ so are `2 of 3 beyond 2`, `4 of 5 beyond 1` and `8 same-side`.
   and is negative if the mean is outside. Cpl and Cpu are the two sides, and Cp is the tolerance's
   width over six deviations. All are rounded down. One tolerance limit is enough, except for Cp.
 
+## The baseline file
+
+`freeze` saves a checksum (CRC-64) of all that the file says. If any of that has changed, every command
+refuses the file as damaged. Other indentation or line endings don't count as a change. **This guards
+against slips, not forgery:** anyone can work out a new checksum, or take it out altogether.
+
+A baseline that was frozen before there were checksums still opens, with a warning. To give it one,
+freeze the same readings again under a new name.
+
 ## What's proved, and what's tested
 
 Proved:
@@ -125,7 +134,7 @@ baseline's variance is positive is checked at run time.
 
 A verdict is only as good as the files that it's given. These aren't noticed, and can hide an alarm:
 
-- A changed digit in a baseline file's numerators or stretch, since it has no checksum.
+- A changed digit in the numerators or the stretch of a baseline file that has no checksum.
 - A file of readings that's cut short between two lines. A cut anywhere else leaves it with no last
   line break, which gets a warning on standard error.
 - A shot counter that was reset. A reading is only later if its shot number is past the stretch.

@@ -104,9 +104,15 @@ fn load_file(file: cli.FileOrDash) -> Measured {
 
 fn load_baselines(file: cli.File) -> Mold {
   saved = io.read(file.path()) catch e { fail Problem { message: "{e.unquoted()}" } }
-  mold.decode(saved) catch e {
+  frozen = mold.decode(saved) catch e {
     fail Problem { message: "{file.text()} isn't a baseline file, or is damaged: {e}" }
   }
+
+  if frozen.checksum is none {
+    warn("{file.text()} has no checksum, so a change to it may go unnoticed")
+  }
+
+  frozen
 }
 
 fn save_baselines(file: cli.File, frozen: Mold) {

@@ -1,4 +1,5 @@
 // The frozen baselines of a whole mold, and the file that keeps them.
+import crc
 import json { Json }
 import ./baseline { Estimate, MinReadings, estimate, most_places }
 import ./number { Number }
@@ -11,10 +12,18 @@ pub data Stretch { first: Shot, last: Shot } where first <= last
 // that any of them has.
 pub data Cavity { count: Size, places: Size, baseline: Estimate }
 
-pub data Mold { stretch: Stretch, min_readings: MinReadings, cavities: Map<Text, Cavity> }
-  where cavities.size > 0, "it has no cavities"
+// `checksum` is none only in a file that was frozen before there were checksums.
+pub data Mold {
+  stretch: Stretch,
+  min_readings: MinReadings,
+  cavities: Map<Text, Cavity>,
+  checksum: Text? = none,
+} where cavities.size > 0, "it has no cavities"
 
-pub Mold is Json { is_saved = true }
+pub Mold is Json {
+  is_saved = true
+  null_is_none = false
+}
 
 pub type FreezeError = no_readings | ends_early(last_shot: Shot)
 
@@ -33,6 +42,14 @@ pub data Inconsistent { cavity: Text }
 pub Inconsistent is Shown {
   fn text(self) -> Text {
     "the numbers for cavity {@cavity} don't agree with each other"
+  }
+}
+
+pub data WrongChecksum {}
+
+pub WrongChecksum is Shown {
+  fn text(self) -> Text {
+    "it doesn't match its checksum, so it has changed since it was frozen"
   }
 }
 
@@ -109,7 +126,9 @@ pub fn freeze(measured: Measured, stretch: Stretch, min_readings: MinReadings) -
     result.min_readings == min_readings and every name, _ in result.cavities { measured.has(name) }
   }
 
-  claim if succeeds { result.is_consistent() }
+  claim if succeeds {
+    result.is_consistent() and result.checksum == result.expected_checksum()
+  }
 
   // It's refused just when no reading is as late as the stretch's end.
   claim succeeds == any _, series in measured {
@@ -127,8 +146,18 @@ pub fn freeze(measured: Measured, stretch: Stretch, min_readings: MinReadings) -
     cavities[name] = freeze_cavity(series.readings, stretch, min_readings)
   }
 
-  Mold { stretch, min_readings, cavities }
+  var mold = Mold { stretch, min_readings, cavities }
+  mold.checksum = mold.expected_checksum()
+  mold
 }
+
+// The CRC-64 of all the rest, as JSON with no spacing. It's taken from the values and not from a
+// file's bytes, so the layout doesn't matter. Changing it would refuse every file that has one.
+pub fn Mold.expected_checksum(self) -> Text {
+  crc.crc64(0, json.encode(Mold { ..self, checksum: none })).hex(16)
+}
+
+pub spec fn Mold.is_intact(self) -> Bool { @checksum is none or @checksum == @expected_checksum() }
 
 pub fn Mold.usable_count(self) -> Int { @cavities.count((_, each) => each.baseline is :usable(_)) }
 
@@ -139,14 +168,22 @@ pub spec fn Mold.is_consistent(self) -> Bool {
 pub fn Mold.encode(self) -> Text { json.pretty(json.encode(self)) + "\n" }
 
 pub fn decode(saved: [u8]) -> Mold {
-  claim if succeeds { result.is_consistent() }
+  claim if succeeds { result.is_consistent() and result.is_intact() }
   claim if json.decode_saved<Mold>(saved) returns read {
-    if read.is_consistent() { succeeds and identical(result, read) }
+    if read.is_consistent() and read.is_intact() {
+      succeeds and identical(result, read)
+    } else {
+      fails
+    }
   }
 
   mold = json.decode_saved<Mold>(saved)
   for name, cavity in mold.cavities {
     if not cavity.is_consistent(mold.min_readings) { fail Inconsistent { cavity: name } }
+  }
+
+  if mold.checksum is some(checksum) and checksum != mold.expected_checksum() {
+    fail WrongChecksum {}
   }
 
   mold

@@ -75,3 +75,73 @@ test "a file with an impossible variance is refused" {
   damaged = saved.replace("1800/180000", each("0/1", "-1/1", "1/0", "1/-1", "0.01"))
   expect decode(damaged) fails json.Error { .. }
 }
+
+test "a change to anything that a file says is refused, even if its numbers still agree" {
+  saved = frozen(measured).encode()
+  (was, now) = each(
+    (`"first": 2`, `"first": 1`),
+    (`"last": 4`, `"last": 39`),
+    (`"min_readings": 3`, `"min_readings": 2`),
+    (`"A"`, `"A "`),
+    ("3000/300", "3001/300"),
+    ("1800/180000", "91800/180000"),
+    (`"count": 1`, `"count": 2`),
+    (`"places": 0`, `"places": 1`),
+    (`"checksum": "`, `"checksum": "0`),
+  )
+  expect saved.contains(was)
+  expect decode(saved.replace(was, now)) fails WrongChecksum {}
+}
+
+test "a cavity can't be added, removed, moved or given another's baseline" {
+  mold = frozen(measured)
+  [a, b, c, d] = mold.cavities.values() else panic("it has four cavities")
+  expect mold.cavities.keys() == ["A", "B", "C", "D"]
+
+  cavities: Map<Text, Cavity> = each(
+    Map.of_pairs([("A", a), ("B", b), ("C", c), ("D", d), ("E", a)]),
+    Map.of_pairs([("A", a), ("B", b), ("C", c)]),
+    Map.of_pairs([("B", b), ("A", a), ("C", c), ("D", d)]),
+    Map.of_pairs([("A", b), ("B", a), ("C", c), ("D", d)]),
+    Map.of_pairs([("A", Cavity { ..a, baseline: :no_variation }), ("B", b), ("C", c), ("D", d)]),
+  )
+  expect decode(Mold { ..mold, cavities }.encode()) fails WrongChecksum {}
+}
+
+test "a spoiled checksum doesn't pass for an old file's lack of one" {
+  mold = frozen(measured)
+  line = `"checksum": "` + mold.expected_checksum() + `"`
+  expect mold.encode().contains(line)
+  spoiled = each("", `"checksum": null`, `"checksum": ""`, line.replace("checksum", "Checksum"))
+  expect decode(mold.encode().replace(line, spoiled)) fails
+}
+
+test "after a slip anywhere in a file, it's refused or it's read just as it was frozen" (
+  place: u16,
+  removed: u8,
+  typed: u8?,
+) {
+  mold = frozen(measured)
+  var saved = mold.encode().into_bytes()
+  at = Int(place) % saved.size
+  saved.remove_range(at, min(at + removed % 3, saved.size))
+  if typed is some(byte) { saved.insert(at, byte) }
+
+  loaded = decode(saved) catch _ { return }
+  expect loaded == mold and loaded.cavities.keys() == mold.cavities.keys()
+}
+
+test "other indentation and line endings aren't damage" {
+  mold = frozen(measured)
+  saved = mold.encode().replace("  ", each("", "\t", "    ")).replace("\n", each("\n", "\r\n", ""))
+  expect decode(saved) == mold
+}
+
+// This checksum was worked out apart from the program. If it's refused, so are users' files.
+test "a file that's already frozen keeps its checksum" {
+  saved = `{"stretch":{"first":2,"last":4},"min_readings":3,"cavities":{"µ \"1\"\t/\\":{`
+    + `"count":3,"places":1,"baseline":{"usable":{"mean":"-300/30","variance":"1800/1800"}}},`
+    + `"B":{"count":3,"places":0,"baseline":"no_variation"},`
+    + `"C":{"count":1,"places":0,"baseline":"too_short"}},"checksum":"65dd6b052eafb3d2"}`
+  expect decode(saved).checksum == "65dd6b052eafb3d2"
+}

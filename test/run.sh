@@ -34,6 +34,10 @@ expect_exit 3 check base.json good.csv
 
 cmp base.json first.json
 
+sed 's/"last": 3/"last": 39/' base.json > edited.json
+expect_exit 2 check edited.json good.csv
+expect_text err "doesn't match its checksum"
+
 # It would take hours to print a limit with so many places.
 sed 's/"places": 1,/"places": 100000000,/' base.json > damaged.json
 expect_exit 2 show damaged.json
