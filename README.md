@@ -92,7 +92,11 @@ Proved:
 
 - **Readings.** Every row that the CSV library gives after the header is read once, by the header's
   columns. Unless it's blank, its reading goes to the cavity that it names and to no other, with the
-  exact value of its digits. A cavity's readings are in shot order, and no shot has two.
+  exact value of its digits. A cavity's readings are in shot order, and no shot has two. If a file
+  is accepted, no cell that the library gives holds a line break, even in the header or a blank row.
+- **Several files.** Each is read once, in the order given. If they're accepted, each cavity gets its
+  own readings from all of them, each once, in shot order. So it gets the same series however they're
+  split among the files, and that series is all that its baseline and its alarms are made from.
 - **Ties.** A reading is beyond a limit just when its exact distance from the mean is strictly more
   than the limit's. No reading on a limit or on the mean is blamed for passing it.
 - **Baselines.** Each cavity's mean and variance are exactly those of its own readings in the
@@ -101,7 +105,8 @@ Proved:
 - **The baseline file.** `freeze` saves the baselines of the readings and the stretch that it was
   given, and the only way that the program writes a file is by creating a new one. A file is only
   loaded if each baseline's count and places give its denominators, which holds of every baseline
-  that `freeze` makes.
+  that `freeze` makes. Each of those has a checksum that matches it, and a file's checksum, if it has
+  one, is checked against the loaded values on every load.
 - **Rules.** A pattern gives just the rules that its words ask for. Those are all checked, once each,
   along with the control limits and nothing else. `beyond 3.0` is the same rule as `beyond 3`.
 - **Alarms.** Every completed pattern has an alarm, with its cavity and its rule. Each alarm is about
@@ -120,11 +125,13 @@ Proved:
 The proofs stop at the text that comes in and goes out. These are only tested:
 
 - Reading the options, passing them to the right command, and exiting with its code.
-- Splitting a file into a header, rows and cells, and that a well-formed file of readings is never
-  refused.
+- Splitting a file into a header, rows and cells, with a row for each line, and that well-formed
+  files of readings are never refused.
+- The order of several files' cavities, and which file and line a refusal names.
 - Writing and reading the baseline's JSON, including crashes and two runs at once. Only the text of
   its fractions is proved to read back.
-- All that's printed, including which numbers go in which row and column.
+- That a change to a baseline changes its checksum, and a change to its layout doesn't.
+- All that's printed, including the warnings, and which numbers go in which row and column.
 - That the default rules are Western Electric's.
 - That a command finishes, how long it takes and that it doesn't panic. The proofs are about calls
   that return.
@@ -140,4 +147,4 @@ A verdict is only as good as the files that it's given. These aren't noticed, an
 - A shot counter that was reset. A reading is only later if its shot number is past the stretch.
 - A pattern that starts in a file which this run of `check` wasn't given.
 
-Five million readings take about 12 seconds and 500 MB to check.
+Five million readings take about 12 seconds and 500 MB to check, or 650 MB from 5,000 files.

@@ -72,11 +72,14 @@ fn warn(message: Str) { Log.line("drift: warning: {system.unquoted_line(message)
 fn load_readings(files: Files) -> Measured {
   // Every file is read once, in the order given, and the answer is all of them joined.
   claim before load_file(file) { file == files[load_file.calls.size] }
+  claim before readings.combine(parts) {
+    parts.size == files.size and load_file.calls.size == files.size and every at, part in parts {
+      load_file.calls[at].result is some(loaded) and identical(part, loaded)
+    }
+  }
+
   claim if succeeds {
-    load_file.calls.size == files.size
-      and last readings.combine(parts) returned joined
-      and identical(parts, load_file.calls.filter_map(call => call.result))
-      and identical(result, joined)
+    last readings.combine returned joined and identical(result, joined)
   }
 
   parsed = files.map(file => load_file(file))

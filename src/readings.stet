@@ -190,8 +190,12 @@ fn group_by_cavity(take rows: csv.Reader, names: [Text]) -> Map<Text, List<Readi
   by_cavity
 }
 
+pub spec fn readings_for(cavity: Str, measured: Measured) -> [Reading] {
+  if measured.get(cavity) is some(series) { series.readings } else { [] }
+}
+
 pub spec fn readings_in(cavity: Str, files: [Measured]) -> [Reading] {
-  files.flat_map(file => if file.get(cavity) is some(series) { series.readings } else { [] })
+  files.flat_map(file => readings_for(cavity, file))
 }
 
 // Joins several files' readings, with the cavities in the order that the files first name them.
@@ -199,11 +203,7 @@ pub fn combine(take files: List<Measured>) -> Measured {
   // A cavity gets its own readings from every file, each once, and no others.
   claim if succeeds {
     every cavity: Text {
-      if result.get(cavity) is some(series) {
-        is_permutation(series.readings, readings_in(cavity, old files))
-      } else {
-        readings_in(cavity, old files).is_empty()
-      }
+      is_permutation(readings_for(cavity, result), readings_in(cavity, old files))
     }
   }
 
@@ -213,19 +213,52 @@ pub fn combine(take files: List<Measured>) -> Measured {
   sort_each(gather(files)) catch e { fail find_overlap(shots, e.cavity, e.shot) }
 }
 
+// Baselines, alarms and verdicts are worked out from each cavity's series, and never see the files.
+pub proof fn the_split_changes_no_series(one: List<Measured>, other: List<Measured>, cavity: Text) {
+  require is_permutation(readings_in(cavity, one), readings_in(cavity, other))
+  claim if combine(one) returns a and combine(other) returns b {
+    readings_for(cavity, a) == readings_for(cavity, b)
+  }
+
+  if combine(one) returns a and combine(other) returns b {
+    permutation_sorted(readings_for(cavity, a), readings_for(cavity, b), (x, y) => x.shot < y.shot)
+  }
+}
+
 fn gather(take files: List<Measured>) -> Map<Text, List<Reading>> {
   claim every cavity: Text {
     (result.get(cavity) else []) == readings_in(cavity, old files)
   }
 
   var by_cavity = Map<Text, List<Reading>>()
-  for file in take files {
-    for cavity, series in take file {
-      by_cavity.get_or_insert(cavity, []).append(take series.readings)
+  for done, file in take files {
+    invariant every cavity: Text {
+      (by_cavity.get(cavity) else []) == readings_in(cavity, (old files)[..done])
     }
+
+    add_file(edit by_cavity, file)
   }
 
   by_cavity
+}
+
+fn add_file(edit by_cavity: Map<Text, List<Reading>>, take file: Measured) {
+  claim every cavity: Text {
+    (by_cavity.get(cavity) else [])
+      == ((old by_cavity).get(cavity) else []) + readings_for(cavity, old file)
+  }
+
+  cavities = file.keys()
+  for at, cavity in cavities {
+    invariant every name: Text { file.has(name) == cavities[at..].has(name) }
+    invariant every name: Text {
+      (by_cavity.get(name) else []) + readings_for(name, file)
+        == ((old by_cavity).get(name) else []) + readings_for(name, old file)
+    }
+
+    series = file.swap_remove(cavity) else panic("it's one of the file's cavities")
+    by_cavity.get_or_insert(cavity, []).append(take series.readings)
+  }
 }
 
 type Shots = Map<Text, List<Shot>>
