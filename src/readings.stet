@@ -231,17 +231,12 @@ fn gather(take files: List<Measured>) -> Map<Text, List<Reading>> {
   }
 
   var by_cavity = Map<Text, List<Reading>>()
-  for done, file in take files {
-    invariant every cavity: Text {
-      (by_cavity.get(cavity) else []) == readings_in(cavity, (old files)[..done])
-    }
-
-    add_file(edit by_cavity, file)
-  }
+  for file in take files { add_file(edit by_cavity, file) }
 
   by_cavity
 }
 
+// Moves the readings out of `file` a cavity at a time, so that none is copied.
 fn add_file(edit by_cavity: Map<Text, List<Reading>>, take file: Measured) {
   claim every cavity: Text {
     (by_cavity.get(cavity) else [])

@@ -42,8 +42,10 @@ proof fn equal_distances_agree(x: Ratio, j: Ratio, k: Ratio, variance: Ratio) {
   (left_k, right_k) =
     (x.top * (k.bottom * k.bottom * variance.bottom), k.top * k.top * variance.top * x.bottom)
 
-  // Scaled by the square of the other's denominator, the two comparisons have the same sides.
+  // Scaled by the square of the other's denominator, the two comparisons have the same left side,
   prove left_j * (k.bottom * k.bottom) == left_k * (j.bottom * j.bottom)
+
+  // and the same right side.
   prove right_j * (k.bottom * k.bottom) == right_k * (j.bottom * j.bottom)
 
   // And the scaling tips neither the first comparison,
