@@ -11,13 +11,17 @@ None.
 4. Whenever readings complete one of my patterns I get an alarm, and never otherwise.
 5. Every alarm names the cavity, the rule and the readings behind it, and no others.
 6. A cavity that couldn't be judged is never reported as being in control.
-7. A capability index never looks better than it is.
+7. A capability index never looks better than it is, whether it's a baseline's or a window's.
 8. Each row's reading goes to its own cavity, whose readings are in shot order, one for each shot.
 9. None of my rules is dropped, and the control limits are always checked.
 10. A printed limit gives the same verdict as the true one, for a reading with no more places.
 11. In a file that's accepted, every line after the header is read as one reading, or is blank.
 12. How the same readings are split among files never changes a baseline, an alarm or a verdict.
 13. A baseline with a checksum is used just as it was frozen, or it's refused.
+14. `status` calls a judged cavity drifted just when its exact move passes its threshold. Neither
+    rounding nor another cavity's readings can change that.
+15. `status` lists every later reading that's out of tolerance under its own cavity, and no other.
+16. A printed `in sd` never looks smaller than it is.
 
 ## Other rules
 - Columns are found by name, in any case and order, and others are ignored, whatever they're called.
@@ -63,3 +67,17 @@ None.
   below. So its last digit can differ from the one in `show`.
 - `capability` describes the frozen stretch, so its indices don't fall as a cavity drifts. It has no
   target, so a low index doesn't change its exit code.
+- `status` reads its files as `check` does, and refuses or warns of the same things.
+- `--latest` is a whole number from 2, which has to fit in 64 bits as a shot does. `--beyond` is a plain
+  decimal above 0, and is printed with the places that it was given.
+- A window counts a cavity's own readings, so it reaches back over shots that weren't measured, and
+  two cavities' windows can cover different shots. The mold's move is still the median of them all.
+- A cavity that `check` wouldn't judge gets `check`'s reason, even if it also has too few readings.
+- In `status`, cavities whose moves are the same size in deviations keep `check`'s order, and so do the
+  unjudged ones and the `OUT OF TOLERANCE` blocks.
+- A window's mean and move are rounded to the nearest, with a tie going up, to the places that `show`
+  gives that cavity. The mold's move has the most places of any judged cavity.
+- `in sd` is rounded away from zero to two places. So if `--beyond` has more places than that, a steady
+  cavity's can look as if it's past the threshold.
+- A window whose readings are all equal is judged, but has no Cpk. A low Cpk doesn't change the exit
+  code.
