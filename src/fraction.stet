@@ -17,6 +17,8 @@ pub spec fn Ratio.times(self, other: Ratio) -> Ratio {
 
 pub spec fn Ratio.negated(self) -> Ratio { Ratio { top: -@top, bottom: @bottom } }
 
+pub spec fn Ratio.squared(self) -> Ratio { @times(self) }
+
 pub spec fn Ratio.exceeds(self, other: Ratio) -> Bool { @top * other.bottom > other.top * @bottom }
 
 pub spec fn Fraction.ratio(self) -> Ratio {

@@ -1,0 +1,65 @@
+// How far a mean has moved from a baseline's, and whether that's drift. A deviation is a square
+// root, so sizes in deviations are compared by their squares.
+import ./baseline { Baseline }
+import ./fraction { Fraction, Ratio }
+import ./limits { Side }
+import ./line { Line }
+import ./number { Number }
+
+const deviation_places = 2
+
+// A number of frozen deviations.
+pub type Threshold = Number where it.units.sign() > 0, "must be above 0"
+
+// `amount` is a later mean minus the frozen one, and `variance` is the frozen variance.
+pub data Move { amount: Fraction, variance: Fraction } where variance.sign() > 0
+
+pub fn Move.of(mean: Fraction, baseline: Baseline) -> Move {
+  claim result.amount.ratio() == mean.ratio().minus(baseline.mean.ratio())
+  claim result.variance == baseline.variance
+
+  Move { amount: mean.sub(baseline.mean), variance: baseline.variance }
+}
+
+// Whether |distance| is strictly more than threshold × √variance.
+pub spec fn passes(distance: Ratio, threshold: Number, variance: Fraction) -> Bool {
+  distance.squared().exceeds(threshold.ratio().squared().times(variance.ratio()))
+}
+
+fn is_past(distance: Fraction, threshold: Threshold, variance: Fraction) -> Bool {
+  claim result == passes(distance.ratio(), threshold, variance)
+
+  count = threshold.fraction()
+  distance.mul(distance).compare(count.mul(count).mul(variance)) > 0
+}
+
+// The side that it has drifted to, or none if it's steady.
+pub fn Move.drift(self, threshold: Threshold) -> Side? {
+  claim (result is not none) == passes(@amount.ratio(), threshold, @variance)
+  claim if result is some(side) {
+    if side is :above { @amount.ratio().top > 0 } else { @amount.ratio().top < 0 }
+  }
+
+  if not is_past(@amount, threshold, @variance) { return none }
+  if @amount.sign() > 0 { Side.above } else { Side.below }
+}
+
+// Whether |count| × √variance is less than the size of the move.
+pub spec fn Move.is_understated_by(self, count: Ratio) -> Bool {
+  @amount.ratio().squared().exceeds(count.squared().times(@variance.ratio()))
+}
+
+// It's rounded away from zero, so that a move just past a threshold doesn't seem to be on it.
+pub fn Move.in_deviations(self) -> Number {
+  spec sign = @amount.sign()
+  claim result.places == 2 and result.units.sign() == sign
+  claim not @is_understated_by(result.ratio())
+  claim sign == 0 or @is_understated_by(result.stepped(-sign))
+
+  exact = Line(Fraction.of(0), @amount, @variance.reciprocal())
+  if @amount.sign() < 0 {
+    exact.round_down(deviation_places)
+  } else {
+    exact.round_up(deviation_places)
+  }
+}

@@ -1,0 +1,29 @@
+import ./helpers { number }
+
+fn move(amount: Str, variance: Str = "1") -> Move {
+  Move { amount: number(amount).fraction(), variance: number(variance).fraction() }
+}
+
+test "a move exactly on its threshold is steady, where floats would put it past" {
+  expect move(each("2.1", "-2.1", "0"), variance: "0.49").drift(number("3")) is none
+  expect move("2.1000000000000000000000001", variance: "0.49").drift(number("3")) == :above
+  expect move("-2.1000000000000000000000001", variance: "0.49").drift(number("3")) == :below
+}
+
+test "a threshold that no decimal can hold is still exact" {
+  expect move("0.707106781186547524400844362104", variance: "2").drift(number("0.5")) is none
+  expect move("0.707106781186547524400844362105", variance: "2").drift(number("0.5")) == :above
+}
+
+test "a move in deviations is rounded away from zero" {
+  (amount, variance, printed) = each(
+    ("0", "1", "0.00"),
+    ("3", "4", "1.50"),
+    ("-3", "4", "-1.50"),
+    ("1.00000000000000000000001", "1", "1.01"),
+    ("-1.00000000000000000000001", "1", "-1.01"),
+    ("-0.000001", "1", "-0.01"),
+    ("2", "2", "1.42"),
+  )
+  expect "{move(amount, variance).in_deviations()}" == printed
+}
