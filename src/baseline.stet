@@ -69,6 +69,13 @@ pub fn estimate(values: [Number], min_readings: MinReadings) -> Estimate {
   :usable(Baseline { mean, variance: find_variance(values, places, mean) })
 }
 
+pub fn average(values: [Number]) -> Fraction {
+  require values.size > 0
+  claim result.ratio() == mean_of(values, most_places(values))
+
+  find_mean(values, most_places(values))
+}
+
 fn in_units(value: Number, places: Size) -> Integer {
   require value.places <= places
   claim result.value() == units_of(value, places)

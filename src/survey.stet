@@ -1,0 +1,106 @@
+// Says where each cavity of a mold stands now, going by its latest readings.
+import ./baseline { Baseline, MinReadings, average, mean_of, most_places }
+import ./fraction { Fraction }
+import ./limits { Side }
+import ./mold { Mold }
+import ./moves { Move, Threshold, passes }
+import ./readings { Measured, Reading, Series, Shot }
+
+// `latest` is how many readings make a cavity's window.
+pub data Criteria { latest: MinReadings, threshold: Threshold }
+
+// What a cavity's window shows. `drift` is none if it's steady.
+pub data Recent { first: Shot, last: Shot, mean: Fraction, move: Move, drift: Side? }
+
+pub type Verdict = judged(recent: Recent) | no_baseline | no_later_readings | too_few(count: Size)
+
+pub data Standing { verdict: Verdict }
+
+pub type Standings = Map<Text, Standing>
+
+// Covers the baseline's cavities, and then any that only the readings have.
+pub fn take_stock(frozen: Mold, measured: Measured, criteria: Criteria) -> Standings {
+  // A cavity's standing comes from its own readings, and no other's.
+  claim every name, series in measured {
+    result.get(name) == standing(frozen, name, series, criteria)
+  }
+
+  claim every name, _ in frozen.cavities {
+    measured.has(name) or result.get(name) == standing(frozen, name, Series.empty(), criteria)
+  }
+
+  claim every name, _ in result { measured.has(name) or frozen.cavities.has(name) }
+
+  var standings = Standings()
+  for name, _ in frozen.cavities {
+    standings[name] = standing(frozen, name, Series.empty(), criteria)
+  }
+
+  for name, series in measured { standings[name] = standing(frozen, name, series, criteria) }
+  standings
+}
+
+pub fn standing(frozen: Mold, cavity: Str, series: Series, criteria: Criteria) -> Standing {
+  spec after = series.readings.filter(reading => reading.shot > frozen.stretch.last)
+  claim if frozen.cavities.get(cavity) is some(known) and known.baseline is :usable(baseline) {
+    match result.verdict {
+      :judged(recent) => after.size >= criteria.latest
+        and recent.describes(after[after.size - criteria.latest..], baseline, criteria)
+      :too_few(count) => count == after.size and 0 < count < criteria.latest
+      :no_later_readings => after.size == 0
+      :no_baseline => false
+    }
+  } else {
+    result.verdict is :no_baseline
+  }
+
+  later = series.after(frozen.stretch.last).readings
+  verdict = if frozen.cavities.get(cavity) is some(known) and known.baseline is :usable(baseline) {
+    judge(baseline, later, criteria)
+  } else {
+    Verdict.no_baseline
+  }
+
+  Standing { verdict }
+}
+
+fn judge(baseline: Baseline, later: [Reading], criteria: Criteria) -> Verdict {
+  if later.is_empty() { return :no_later_readings }
+  if later.size < criteria.latest { return :too_few(later.size) }
+  :judged(describe(later.last_items(criteria.latest), baseline, criteria))
+}
+
+pub spec fn Recent.describes(
+  self,
+  window: [Reading],
+  baseline: Baseline,
+  criteria: Criteria,
+) -> Bool {
+  values = window.map(reading => reading.value)
+  mean = mean_of(values, most_places(values))
+  amount = mean.minus(baseline.mean.ratio())
+  is_drifted = passes(amount, criteria.threshold, baseline.variance)
+  window.first()?.shot == @first
+    and window.last()?.shot == @last
+    and @mean.ratio() == mean
+    and @move.amount.ratio() == amount
+    and @move.variance == baseline.variance
+    and (@drift == :above) == (is_drifted and amount.top > 0)
+    and (@drift == :below) == (is_drifted and amount.top < 0)
+    and (@drift is none) == not is_drifted
+}
+
+fn describe(window: [Reading], baseline: Baseline, criteria: Criteria) -> Recent {
+  require window.size > 0
+  claim result.describes(window, baseline, criteria)
+
+  mean = average(window.map(reading => reading.value))
+  move = Move.of(mean, baseline)
+  Recent {
+    first: window[0].shot,
+    last: window[window.size - 1].shot,
+    mean,
+    move,
+    drift: move.drift(criteria.threshold),
+  }
+}

@@ -1,0 +1,33 @@
+import ./helpers { number }
+import ./mold { Stretch }
+
+// A has mean 0 and deviation 1, B has mean 100 and deviation 10, and C has no variation.
+const good = "shot,cavity,value\n2,A,-1\n3,A,0\n4,A,1\n2,B,90\n3,B,100\n4,B,110\n2,C,1\n3,C,1\n"
+
+fn standings_for(more_rows: Str) -> Standings {
+  frozen = mold.freeze(readings.parse(good), Stretch { first: 2, last: 4 }, 2)
+  criteria = Criteria { latest: 2, threshold: number("1") }
+  take_stock(frozen, readings.parse(good + more_rows), criteria)
+}
+
+fn recent_of(standing: Standing?) -> Recent {
+  some(:judged(recent)) = standing?.verdict else panic("the cavity should be judged")
+  recent
+}
+
+test "a window is a cavity's last readings by shot, however far apart they are" {
+  recent = recent_of(standings_for("90,A,-1\n5,A,50\n7,A,-2.5\n91,B,0\n").get("A"))
+  expect recent.first == 7 and recent.last == 90 and recent.drift == :below
+  expect recent.mean.compare(Fraction.of(-7, 4)) == 0
+}
+
+test "each cavity is judged by its own baseline" {
+  standings = standings_for("5,A,2\n6,A,2\n5,B,102\n6,B,102\n")
+  expect recent_of(standings.get("A")).drift == :above
+  expect recent_of(standings.get("B")).drift is none
+}
+
+test "readings in the stretch don't fill a window, and a missing baseline is the first reason" {
+  expect standings_for("5,new,1\n5,C,1\n5,A,0\n").map((name, each) => "{name} {each.verdict}")
+    == ["A too_few(1)", "B no_later_readings", "C no_baseline", "new no_baseline"]
+}
