@@ -44,6 +44,25 @@ pub fn Move.drift(self, threshold: Threshold) -> Side? {
   if @amount.sign() > 0 { Side.above } else { Side.below }
 }
 
+// Whether the mold's move is within the threshold of this one, and within half of its size.
+pub fn Move.is_with(self, mold_move: Fraction, threshold: Threshold) -> Bool {
+  spec distance = @amount.ratio().minus(mold_move.ratio())
+  spec twice = distance.times(Ratio { top: 2, bottom: 1 })
+  claim result
+    == (not passes(distance, threshold, @variance)
+      and not twice.squared().exceeds(@amount.ratio().squared()))
+
+  // A cavity's drift is never put down to a mold that stayed still, or went the other way.
+  claim if result { mold_move.sign() == @amount.sign() }
+
+  gap = @amount.sub(mold_move)
+  doubled = gap.mul(Fraction.of(2))
+  not is_past(gap, threshold, @variance) and doubled.mul(doubled).compare(@amount.mul(@amount)) <= 0
+}
+
+// The square of the move in deviations, which is exact, and puts moves in the order of their size.
+pub fn Move.squared_size(self) -> Fraction { @amount.mul(@amount).mul(@variance.reciprocal()) }
+
 // Whether |count| × √variance is less than the size of the move.
 pub spec fn Move.is_understated_by(self, count: Ratio) -> Bool {
   @amount.ratio().squared().exceeds(count.squared().times(@variance.ratio()))
@@ -62,4 +81,13 @@ pub fn Move.in_deviations(self) -> Number {
   } else {
     exact.round_up(deviation_places)
   }
+}
+
+pub fn median(take amounts: List<Fraction>) -> Fraction {
+  require amounts.size > 0
+
+  amounts.sort_with((a, b) => a.compare(b) < 0)
+  middle = amounts.size / 2
+  if amounts.size % 2 == 1 { return amounts[middle] }
+  amounts[middle - 1].add(amounts[middle]).mul(Fraction.of(1, 2))
 }

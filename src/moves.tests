@@ -1,4 +1,4 @@
-import ./helpers { number }
+import ./helpers { number, numbers }
 
 fn move(amount: Str, variance: Str = "1") -> Move {
   Move { amount: number(amount).fraction(), variance: number(variance).fraction() }
@@ -26,4 +26,24 @@ test "a move in deviations is rounded away from zero" {
     ("2", "2", "1.42"),
   )
   expect "{move(amount, variance).in_deviations()}" == printed
+}
+
+test "a move is with the mold up to its threshold, and up to half its size" {
+  (amount, mold_move, is_with) = each(
+    ("5", "4", true),
+    ("5", "6", true),
+    ("5", "3.99999999999999999999", false),
+    ("5", "6.00000000000000000001", false),
+    ("-1.2", "-0.6", true),
+    ("-1.2", "-1.8", true),
+    ("-1.2", "-0.59999999999999999999", false),
+    ("-1.2", "-1.80000000000000000001", false),
+  )
+  expect move(amount, variance: "4").is_with(number(mold_move).fraction(), number("0.5")) == is_with
+}
+
+test "a median is the middle amount, or the mean of the middle two" {
+  (amounts, middle) = each(("9 -1 0.50", "0.5"), ("9 -1 2 0.5", "1.25"), ("1.0 7 1 1.00", "1"))
+  found = median(numbers(amounts).map(amount => amount.fraction()))
+  expect found.compare(number(middle).fraction()) == 0
 }

@@ -3,8 +3,11 @@ import ./baseline { Baseline, MinReadings, average, mean_of, most_places }
 import ./fraction { Fraction }
 import ./limits { Side }
 import ./mold { Mold }
-import ./moves { Move, Threshold, passes }
+import ./moves { Move, Threshold, median, passes }
 import ./readings { Measured, Reading, Series, Shot }
+
+// Of two cavities, there's no telling which one moved.
+const fewest_for_mold_move = 3
 
 // `latest` is how many readings make a cavity's window.
 pub data Criteria { latest: MinReadings, threshold: Threshold }
@@ -103,4 +106,25 @@ fn describe(window: [Reading], baseline: Baseline, criteria: Criteria) -> Recent
     move,
     drift: move.drift(criteria.threshold),
   }
+}
+
+pub fn Standing.recent(self) -> read Recent? {
+  if @verdict is :judged(recent) { recent } else { none }
+}
+
+// The median of the judged cavities' moves, or none if there are too few of them.
+pub fn mold_move(standings: Standings) -> Fraction? {
+  amounts = standings.filter_map((_, each) => each.recent()?.move.amount)
+  if amounts.size < fewest_for_mold_move { none } else { median(amounts) }
+}
+
+// The cavities' names, from the largest move in deviations to the smallest, and then the unjudged.
+pub fn ranking(standings: Standings) -> List<Text> {
+  var sizes = standings.map((name, each) => (name, each.recent().map(it => it.move.squared_size())))
+  sizes.sort_with((a, b) => is_larger(a.1, b.1))
+  sizes.map(((name, _)) => name)
+}
+
+fn is_larger(a: Fraction?, b: Fraction?) -> Bool {
+  if a is some(first) and b is some(second) { first.compare(second) > 0 } else { a is not none }
 }

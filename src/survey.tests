@@ -1,8 +1,9 @@
 import ./helpers { number }
 import ./mold { Stretch }
 
-// A has mean 0 and deviation 1, B has mean 100 and deviation 10, and C has no variation.
+// A and D have mean 0 and deviation 1, B has mean 100 and deviation 10, and C has no variation.
 const good = "shot,cavity,value\n2,A,-1\n3,A,0\n4,A,1\n2,B,90\n3,B,100\n4,B,110\n2,C,1\n3,C,1\n"
+  + "2,D,-1\n3,D,0\n4,D,1\n"
 
 fn standings_for(more_rows: Str) -> Standings {
   frozen = mold.freeze(readings.parse(good), Stretch { first: 2, last: 4 }, 2)
@@ -28,6 +29,25 @@ test "each cavity is judged by its own baseline" {
 }
 
 test "readings in the stretch don't fill a window, and a missing baseline is the first reason" {
-  expect standings_for("5,new,1\n5,C,1\n5,A,0\n").map((name, each) => "{name} {each.verdict}")
-    == ["A too_few(1)", "B no_later_readings", "C no_baseline", "new no_baseline"]
+  expect standings_for("5,new,1\n5,C,1\n5,A,0\n").map((name, each) => "{name} {each.verdict}") == [
+    "A too_few(1)",
+    "B no_later_readings",
+    "C no_baseline",
+    "D no_later_readings",
+    "new no_baseline",
+  ]
+}
+
+test "the mold's move takes three judged cavities, and one worn one doesn't shift it" {
+  two = "5,A,0\n6,A,0\n5,B,900\n6,B,900\n5,C,9\n6,C,9\n5,D,0.25\n"
+  expect mold_move(standings_for(two)) is none
+  expect mold_move(standings_for(two + "6,D,0.25\n"))?.compare(Fraction.of(1, 4)) == 0
+}
+
+test "cavities are ranked by the size of their move in deviations, and ties keep their order" {
+  rows = "5,new,1\n5,D,-2\n6,D,-2\n5,B,120\n6,B,120\n5,A,3\n"
+  expect ranking(standings_for(rows)) == ["B", "D", "A", "C", "new"]
+  expect ranking(standings_for(rows + "6,A,1.0000000000000000000001\n"))
+    == ["A", "B", "D", "C", "new"]
+  expect ranking(standings_for(rows + "6,A,-3\n")) == ["B", "D", "A", "C", "new"]
 }
