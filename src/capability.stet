@@ -9,6 +9,21 @@ const index_places = 3
 // A part may have a limit on one side only.
 pub data Tolerance { lower: Number?, upper: Number? }
 
+// The convention: a value that's exactly on a limit is inside it.
+pub spec fn Tolerance.is_broken_by(self, value: Number) -> Bool {
+  (@lower is some(lower) and lower.ratio().exceeds(value.ratio()))
+    or (@upper is some(upper) and value.ratio().exceeds(upper.ratio()))
+}
+
+pub fn Tolerance.excludes(self, value: Number) -> Bool {
+  claim result == @is_broken_by(value)
+
+  (@lower is some(lower) and lower.exceeds(value))
+    or (@upper is some(upper) and value.exceeds(upper))
+}
+
+pub fn Tolerance.has_limit(self) -> Bool { @lower is not none or @upper is not none }
+
 // An index is none if it needs a limit that the tolerance doesn't have.
 pub data Indices { cp: Number?, cpl: Number?, cpu: Number?, cpk: Number? }
 

@@ -1,23 +1,26 @@
 // Says where each cavity of a mold stands now, going by its latest readings.
-import ./baseline { Baseline, MinReadings, average, mean_of, most_places }
+import ./baseline { Baseline, MinReadings, average, estimate, mean_of, most_places }
+import ./capability { Tolerance, indices }
 import ./fraction { Fraction }
 import ./limits { Side }
 import ./mold { Mold }
 import ./moves { Move, Threshold, median, passes }
+import ./number { Number }
 import ./readings { Measured, Reading, Series, Shot }
 
 // Of two cavities, there's no telling which one moved.
 const fewest_for_mold_move = 3
 
 // `latest` is how many readings make a cavity's window.
-pub data Criteria { latest: MinReadings, threshold: Threshold }
+pub data Criteria { latest: MinReadings, threshold: Threshold, tolerance: Tolerance }
 
 // What a cavity's window shows. `drift` is none if it's steady.
-pub data Recent { first: Shot, last: Shot, mean: Fraction, move: Move, drift: Side? }
+pub data Recent { first: Shot, last: Shot, mean: Fraction, move: Move, drift: Side?, cpk: Number? }
 
 pub type Verdict = judged(recent: Recent) | no_baseline | no_later_readings | too_few(count: Size)
 
-pub data Standing { verdict: Verdict }
+// `scrap` is all of the cavity's later readings that are out of tolerance, in shot order.
+pub data Standing { verdict: Verdict, scrap: List<Reading> }
 
 pub type Standings = Map<Text, Standing>
 
@@ -57,6 +60,8 @@ pub fn standing(frozen: Mold, cavity: Str, series: Series, criteria: Criteria) -
     result.verdict is :no_baseline
   }
 
+  claim result.scrap == after.filter(reading => criteria.tolerance.is_broken_by(reading.value))
+
   later = series.after(frozen.stretch.last).readings
   verdict = if frozen.cavities.get(cavity) is some(known) and known.baseline is :usable(baseline) {
     judge(baseline, later, criteria)
@@ -64,7 +69,7 @@ pub fn standing(frozen: Mold, cavity: Str, series: Series, criteria: Criteria) -
     Verdict.no_baseline
   }
 
-  Standing { verdict }
+  Standing { verdict, scrap: later.filter(reading => criteria.tolerance.excludes(reading.value)) }
 }
 
 fn judge(baseline: Baseline, later: [Reading], criteria: Criteria) -> Verdict {
@@ -97,7 +102,8 @@ fn describe(window: [Reading], baseline: Baseline, criteria: Criteria) -> Recent
   require window.size > 0
   claim result.describes(window, baseline, criteria)
 
-  mean = average(window.map(reading => reading.value))
+  values = window.map(reading => reading.value)
+  mean = average(values)
   move = Move.of(mean, baseline)
   Recent {
     first: window[0].shot,
@@ -105,7 +111,15 @@ fn describe(window: [Reading], baseline: Baseline, criteria: Criteria) -> Recent
     mean,
     move,
     drift: move.drift(criteria.threshold),
+    cpk: window_cpk(values, criteria.tolerance),
   }
+}
+
+// It goes by the window's own mean and deviation, so that it falls as a cavity drifts.
+fn window_cpk(values: [Number], tolerance: Tolerance) -> Number? {
+  if not tolerance.has_limit() { return none }
+  :usable(spread) = estimate(values, 2) else return none
+  indices(spread, tolerance).cpk
 }
 
 pub fn Standing.recent(self) -> read Recent? {

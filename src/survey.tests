@@ -5,9 +5,10 @@ import ./mold { Stretch }
 const good = "shot,cavity,value\n2,A,-1\n3,A,0\n4,A,1\n2,B,90\n3,B,100\n4,B,110\n2,C,1\n3,C,1\n"
   + "2,D,-1\n3,D,0\n4,D,1\n"
 
-fn standings_for(more_rows: Str) -> Standings {
+fn standings_for(more_rows: Str, lower: Str = "-", upper: Str = "-") -> Standings {
   frozen = mold.freeze(readings.parse(good), Stretch { first: 2, last: 4 }, 2)
-  criteria = Criteria { latest: 2, threshold: number("1") }
+  tolerance = Tolerance { lower: Number.read(lower), upper: Number.read(upper) }
+  criteria = Criteria { latest: 2, threshold: number("1"), tolerance }
   take_stock(frozen, readings.parse(good + more_rows), criteria)
 }
 
@@ -50,4 +51,20 @@ test "cavities are ranked by the size of their move in deviations, and ties keep
   expect ranking(standings_for(rows + "6,A,1.0000000000000000000001\n"))
     == ["A", "B", "D", "C", "new"]
   expect ranking(standings_for(rows + "6,A,-3\n")) == ["B", "D", "A", "C", "new"]
+}
+
+test "all later readings past a limit are scrap, in a window or not, and none on a limit is" {
+  rows = "1,A,9\n5,A,-2.0000000000000000000001\n6,A,2.01\n7,A,-2.0\n8,A,2.00\n5,C,3\n5,new,-3\n"
+  listed = standings_for(rows, "-2", "2")
+    .map((name, each) => "{name} {each.scrap.map(reading => reading.shot)}")
+  expect listed == ["A [5, 6]", "B []", "C [5]", "D []", "new [5]"]
+  expect standings_for(rows).all((_, each) => each.scrap.is_empty())
+}
+
+test "a window's Cpk comes from its own mean and deviation" {
+  rows = "5,A,0\n6,A,4\n7,A,6\n5,B,7\n6,B,7.0\n"
+  expect recent_of(standings_for(rows, "-20", "8").get("A")).cpk == number("0.707")
+  expect recent_of(standings_for(rows, "8").get("A")).cpk == number("-0.708")
+  expect recent_of(standings_for(rows).get("A")).cpk is none
+  expect recent_of(standings_for(rows, "-20", "8").get("B")).cpk is none
 }
