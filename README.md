@@ -2,7 +2,7 @@
 
 A command that checks each cavity of an injection mold for drift. It freezes each cavity's mean,
 standard deviation and control limits from a stretch of good production, applies run rules to later
-readings, and reports capability. It never uses floating point.
+readings, says how far each cavity has moved, and reports capability. It never uses floating point.
 
 Build it with `stet release -o out/drift`. Readings are CSV files with the columns `shot`, `cavity`
 and `value`. A value is a plain decimal of any length.
@@ -44,10 +44,24 @@ cavity  readings     Cp    Cpl    Cpu    Cpk
 2             25  1.883  2.399  1.367  1.367
 3             25  1.979  1.492  2.465  1.492
 4             25  1.636  1.562  1.709  1.562
+
+$ out/drift status caps.json examples/caps.csv --latest 10 --lower 25.36 --upper 25.435
+Baseline: shots 1 to 25. Tolerance: at least 25.36, at most 25.435
+
+OUT OF TOLERANCE cavity 2
+  shot 29: 25.438
+
+Latest 10 readings, threshold 1 sd. Whole mold moved: 0.00325
+
+cavity  shots      mean     moved  in sd    Cpk  out  verdict
+3       31-40  25.40530   0.01514   2.25  2.110    0  DRIFTED up on its own
+4       31-40  25.40230   0.00410   0.51  1.047    0  steady
+1       31-40  25.40340   0.00240   0.30  1.595    0  steady
+2       31-40  25.40980  -0.00116  -0.17  0.786    1  steady
 ```
 
-`freeze` and `check` take one or more files, as in `check caps.json mon.csv tue.csv`, and read them as
-one, so a run is found across a shift change. One of them may be `-`, for standard input.
+`freeze`, `check` and `status` take one or more files, as in `check caps.json mon.csv tue.csv`, and read
+them as one, so a run is found across a shift change. One of them may be `-`, for standard input.
 
 `out/drift show caps.json` prints the first table again. The exit code is 0 if all is well, 1 for an
 alarm, 2 for an error, and 3 if there's no alarm but some cavity couldn't be judged.
@@ -63,6 +77,27 @@ so are `2 of 3 beyond 2`, `4 of 5 beyond 1` and `8 same-side`.
 | `3 above 1.5`, `3 below 1.5`, `3 beyond 1.5` | 3 in a row more than 1.5 deviations out, on one side |
 | `10 of 11 same-side`, `2 of 3 beyond 2` | either kind, met by so many of the latest readings |
 | `6 rising`, `6 falling`, `6 trending` | 6 in a row, each higher than the last, or each lower |
+
+## Status
+
+`status` says which cavity has drifted, how far, and whether it's making scrap.
+
+**`steady` is only about the mean. It doesn't mean "in control", so `check` is still needed.** Above,
+cavity 2 is steady, though `check` finds it out of control.
+
+- A cavity's window is its last 20 readings after the stretch (`--latest`). With fewer, it's
+  `NOT JUDGED`. Its move is the window's mean minus its frozen mean.
+- It's `DRIFTED` if its move is larger than its threshold, which is 1 of its frozen deviations
+  (`--beyond`). One that's exactly on it is `steady`. The largest move in deviations comes first.
+- The whole mold's move is the median of the judged cavities' moves, and takes three of them. A cavity
+  drifted `with the mold` if the gap between the two moves is at most its threshold, and at most half
+  its own move. Otherwise it drifted `on its own`.
+- With `--lower` or `--upper`, every later reading that's out of tolerance is listed, and counted under
+  `out`, even if it's before the window or its cavity isn't judged. `Cpk` is the window's own, where
+  `capability` gives the baseline's.
+
+The exit code is 1 if a cavity has drifted or a reading is listed, and otherwise 3 if some cavity
+couldn't be judged.
 
 ## Conventions
 

@@ -1,4 +1,5 @@
 // The command line. This is the only module that reads or writes anything.
+import big { Integer }
 import cli
 import io
 import system
@@ -6,10 +7,12 @@ import ./baseline { MinReadings }
 import ./capability { Tolerance }
 import ./mold { Mold, Stretch }
 import ./monitor { Findings }
+import ./moves { Threshold }
 import ./number { Number }
 import ./readings { Measured, Shot }
 import ./report
 import ./rules
+import ./survey { Criteria, Standings }
 
 // No command changes or removes a file, so a baseline stays as it was frozen.
 claim never uses files except [files.read, io.save_new]
@@ -21,6 +24,8 @@ type Command =
   | show(baseline: cli.File)  // print the baselines and control limits
   | check(baseline: cli.File, readings: Files, CheckOptions)  // judge later readings
   | capability(baseline: cli.File, ToleranceOptions)  // print Cp, Cpl, Cpu and Cpk
+  // print each cavity's drift and scrap
+  | status(baseline: cli.File, readings: Files, StatusOptions)
 
 type Files = List<cli.FileOrDash>
   where it.size > 0, it.count(file => file.file() is none) <= 1, "can have - only once"
@@ -45,6 +50,15 @@ data ToleranceOptions {
   where lower is not none or upper is not none, "--lower or --upper is needed",
     is_in_order(lower, upper), "--lower has to be less than --upper"
 
+const one_deviation = Number { units: Integer.from_int(1), places: 0 }
+
+data StatusOptions {
+  latest: MinReadings = 20,           // how many of a cavity's last readings to judge it by
+  beyond: Threshold = one_deviation,  // how many frozen deviations their mean may move
+  lower: Number?,                     // the part's lower tolerance limit
+  upper: Number?,                     // the part's upper tolerance limit
+} where is_in_order(lower, upper), "--lower has to be less than --upper"
+
 fn is_in_order(lower: Number?, upper: Number?) -> Bool {
   if lower is some(low) and upper is some(high) { high.exceeds(low) } else { true }
 }
@@ -55,6 +69,10 @@ CheckOptions is cli.Cli { patterns as "-r --rule RULE" }
 
 FreezeOptions is cli.Cli {
   first as "--from SHOT", last as "--to SHOT", out as "-o --out BASELINE"
+}
+
+StatusOptions is cli.Cli {
+  latest as "--latest N", beyond as "--beyond K", lower as "--lower LIMIT", upper as "--upper LIMIT"
 }
 
 table Status | exit_code: u8 {
@@ -152,6 +170,24 @@ fn drift_status(findings: Findings) -> Status {
   if findings.all((_, finding) => finding.verdict is :in_control) { :fine } else { :incomplete }
 }
 
+fn survey_status(standings: Standings) -> Status {
+  claim (result.exit_code == 0) == every _, standing in standings {
+    standing.verdict is :judged(recent) and recent.drift is none and standing.scrap.is_empty()
+  }
+
+  claim (result.exit_code == 1) == any _, standing in standings {
+    (standing.verdict is :judged(recent) and recent.drift is not none) or standing.scrap.size > 0
+  }
+
+  claim result.exit_code is 0 | 1 | 3
+
+  if standings.any((_, each) => each.recent()?.drift is not none or not each.scrap.is_empty()) {
+    return :alarm
+  }
+
+  if standings.all((_, each) => each.verdict is :judged(_)) { :fine } else { :incomplete }
+}
+
 fn freeze(files: Files, options: FreezeOptions) -> Status {
   // What's saved is the baseline of these readings over the chosen stretch, under the chosen name.
   claim before io.save_new(path, saved) {
@@ -215,12 +251,36 @@ fn show_capability(frozen: Mold, options: ToleranceOptions) -> Status {
   baseline_status(frozen)
 }
 
+fn show_status(frozen: Mold, files: Files, options: StatusOptions) -> Status {
+  // The report and the exit code are those of these readings, under the user's options.
+  claim if succeeds {
+    last load_readings(source) returned measured
+      and source == files
+      and last survey.take_stock(used, surveyed, criteria) returned standings
+      and identical(used, frozen)
+      and identical(surveyed, measured)
+      and criteria.latest == options.latest
+      and criteria.threshold == options.beyond
+      and criteria.tolerance == Tolerance { lower: options.lower, upper: options.upper }
+      and last print(text) returned _
+      and text == report.status(frozen, standings, criteria)
+      and result == survey_status(standings)
+  }
+
+  tolerance = Tolerance { lower: options.lower, upper: options.upper }
+  criteria = Criteria { latest: options.latest, threshold: options.beyond, tolerance }
+  standings = survey.take_stock(frozen, load_readings(files), criteria)
+  print(report.status(frozen, standings, criteria))
+  survey_status(standings)
+}
+
 fn run(command: Command) -> Status {
   match command {
     :freeze(files, options) => freeze(files, options)
     :show(file) => show(load_baselines(file))
     :check(saved, files, options) => check(load_baselines(saved), files, options)
     :capability(file, options) => show_capability(load_baselines(file), options)
+    :status(saved, files, options) => show_status(load_baselines(saved), files, options)
   }
 }
 

@@ -4,11 +4,14 @@ import unicode
 import ./alarms { Alarm }
 import ./baseline { Baseline }
 import ./capability { Tolerance, indices }
+import ./fraction { Fraction }
 import ./limits { control_limit }
 import ./line { Line }
 import ./mold { Cavity, Mold }
 import ./monitor { Finding, Findings }
 import ./number { Number }
+import ./readings { Reading }
+import ./survey { Criteria, Recent, Standing, Standings }
 
 // Statistics are printed with this many more decimal places than the baseline's readings have.
 const extra_places = 2
@@ -53,7 +56,12 @@ pub fn capabilities(frozen: Mold, tolerance: Tolerance) -> Text {
     )
   }
 
-  "{heading(frozen)}. Tolerance: {tolerance_words(tolerance)}\n\n{number_table(rows)}"
+  "{heading_with(frozen, tolerance)}\n\n{number_table(rows)}"
+}
+
+fn heading_with(frozen: Mold, tolerance: Tolerance) -> Text {
+  if not tolerance.has_limit() { return heading(frozen) }
+  "{heading(frozen)}. Tolerance: {tolerance_words(tolerance)}"
 }
 
 fn tolerance_words(tolerance: Tolerance) -> Text {
@@ -111,22 +119,108 @@ fn alarm_lines(cavity: Cavity, alarm: Alarm) -> Text {
     text.add(" ({limit.rounded(baseline, printed_places(cavity))})")
   }
 
-  for group in alarm.readings.chunks(readings_per_line) {
-    text.add("\n  {group.map(reading => "shot {reading.shot}: {reading.value}").join(", ")}")
+  text + "\n" + reading_lines(alarm.readings)
+}
+
+fn reading_lines(listed: [Reading]) -> Text {
+  var text = ""
+  for group in listed.chunks(readings_per_line) {
+    text.add("  {group.map(reading => "shot {reading.shot}: {reading.value}").join(", ")}\n")
   }
 
-  text + "\n"
+  text
 }
 
 fn verdict_words(frozen: Mold, name: Str, finding: Finding) -> Text {
   match finding.verdict {
     :in_control => "in control"
     :out_of_control(raised) => "OUT OF CONTROL: {raised.size.with_noun("alarm", "alarms")}, starting at shot {raised[0].shot}"
-    :no_later_readings => "NOT JUDGED: no readings after shot {frozen.stretch.last}"
-    :no_baseline => if frozen.cavities.get(name) is some(cavity) {
-      "NOT JUDGED: {why_unusable(frozen, cavity)}"
-    } else {
-      "NOT JUDGED: not in the baseline"
-    }
+    :no_later_readings => no_later_readings_words(frozen)
+    :no_baseline => no_baseline_words(frozen, name)
   }
+}
+
+fn no_later_readings_words(frozen: Mold) -> Text {
+  "NOT JUDGED: no readings after shot {frozen.stretch.last}"
+}
+
+fn no_baseline_words(frozen: Mold, name: Str) -> Text {
+  cavity = frozen.cavities.get(name) else return "NOT JUDGED: not in the baseline"
+  "NOT JUDGED: {why_unusable(frozen, cavity)}"
+}
+
+// All the scrap, and then a line for each cavity, which comes last so that it stays on the screen.
+pub fn status(frozen: Mold, standings: Standings, criteria: Criteria) -> Text {
+  var text = "{heading_with(frozen, criteria.tolerance)}\n\n"
+  for name, standing in standings {
+    if standing.scrap.is_empty() { continue }
+    text.add("OUT OF TOLERANCE cavity {printf.replace_control_chars(name)}\n")
+    text.add("{reading_lines(standing.scrap)}\n")
+  }
+
+  mold_move = survey.mold_move(standings)
+  text.add("Latest {criteria.latest} readings, threshold {criteria.threshold} sd. ")
+  text.add("Whole mold moved: {mold_move_words(frozen, standings, mold_move)}\n\n")
+
+  var rows: List<List<Text>> = [
+    ["cavity", "shots", "mean", "moved", "in sd", "Cpk", "out", "verdict"],
+  ]
+  for name in survey.ranking(standings) {
+    standing = standings.get(name) else panic("only a cavity with a standing is ranked")
+    out = if criteria.tolerance.has_limit() { "{standing.scrap.size}" } else { "-" }
+    verdict = standing_words(frozen, name, standing, criteria, mold_move)
+    rows.push([name] + window_cells(frozen, name, standing) + [out, verdict])
+  }
+
+  text + unicode.format_table(rows, [:left, :right, :right, :right, :right, :right, :right])
+}
+
+fn judged_places(frozen: Mold, name: Str) -> Size {
+  printed_places(frozen.cavities.get(name) else panic("a judged cavity has been frozen"))
+}
+
+fn mold_move_words(frozen: Mold, standings: Standings, mold_move: Fraction?) -> Text {
+  known = mold_move else return "unknown"
+  var places: Size = 0
+  for name, standing in standings {
+    if standing.verdict is :judged(_) { places = max(places, judged_places(frozen, name)) }
+  }
+
+  "{Line.at(known).round(places)}"
+}
+
+// Returns five cells about a cavity's window, which are dashes if it isn't judged.
+fn window_cells(frozen: Mold, name: Str, standing: Standing) -> List<Text> {
+  recent = standing.recent() else return List<Text>.filled(5, "-")
+  places = judged_places(frozen, name)
+  [
+    "{recent.first}-{recent.last}",
+    "{Line.at(recent.mean).round(places)}",
+    "{Line.at(recent.move.amount).round(places)}",
+    "{recent.move.in_deviations()}",
+    or_dash(recent.cpk),
+  ]
+}
+
+fn standing_words(
+  frozen: Mold,
+  name: Str,
+  standing: Standing,
+  criteria: Criteria,
+  mold_move: Fraction?,
+) -> Text {
+  match standing.verdict {
+    :judged(recent) => drift_words(recent, criteria, mold_move)
+    :too_few(count) => "NOT JUDGED: has {count} of {criteria.latest} later readings"
+    :no_later_readings => no_later_readings_words(frozen)
+    :no_baseline => no_baseline_words(frozen, name)
+  }
+}
+
+fn drift_words(recent: Recent, criteria: Criteria, mold_move: Fraction?) -> Text {
+  side = recent.drift else return "steady"
+  words: Text = if side is :above { "DRIFTED up" } else { "DRIFTED down" }
+  known = mold_move else return words
+  words
+    + if recent.move.is_with(known, criteria.threshold) { " with the mold" } else { " on its own" }
 }
