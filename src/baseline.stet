@@ -1,4 +1,6 @@
 // A cavity's mean and sample standard deviation, with nothing rounded.
+part proofs/baseline
+
 import big { Integer }
 import ./fraction { Fraction, Ratio }
 import ./line { Line }
@@ -64,50 +66,72 @@ pub fn estimate(values: [Number], min_readings: MinReadings) -> Estimate {
   first = values[0].fraction()
   if values.all(value => value.fraction().compare(first) == 0) { return :no_variation }
 
-  places = most_places(values)
-  mean = find_mean(values, places)
-  :usable(Baseline { mean, variance: find_variance(values, places, mean) })
+  sums = add_up(values)
+  proof the_sums_give_the_variance(values, sums.places)
+  :usable(Baseline { mean: sums.mean(values.size), variance: sums.variance(values.size) })
 }
 
 pub fn average(values: [Number]) -> Fraction {
   require values.size > 0
   claim result.ratio() == mean_of(values, most_places(values))
 
-  find_mean(values, most_places(values))
+  add_up(values).mean(values.size)
 }
 
-fn in_units(value: Number, places: Size) -> Integer {
-  require value.places <= places
-  claim result.value() == units_of(value, places)
+// The sum of some values in units of 10^-places, and the sum of their squares.
+data Sums { places: Size, total: Integer, squares: Integer }
 
-  value.units.mul(power_of_ten(places - value.places))
+spec fn squares_of(values: [Number], places: Int) -> Int {
+  values.sum(value => squared(units_of(value, places)))
 }
 
-fn find_mean(values: [Number], places: Size) -> Fraction {
-  claim result.ratio() == mean_of(values, places)
-
-  var total = Integer.from_int(0)
-  for value in values { total = total.add(in_units(value, places)) }
-
-  Fraction { numerator: total, denominator: power_of_ten(places).mul_int(values.size) }
+spec fn Sums.are_of(self, values: [Number]) -> Bool {
+  @total.value() == total_of(values, @places)
+    and @squares.value() == squares_of(values, @places)
+    and every value in values { value.places <= @places }
 }
 
-fn find_variance(values: [Number], places: Size, mean: Fraction) -> Fraction {
-  proved require mean.ratio() == mean_of(values, places)
-  claim result.ratio() == sample_variance_of(values, places)
+// It adds up each half by itself, so that one very long value only lengthens a few of the sums.
+fn add_up(values: [Number]) -> Sums {
+  require values.size > 0
+  claim result.places == most_places(values) and result.are_of(values)
 
-  var squares = Integer.from_int(0)
-  for at, value in values {
-    invariant squares.value()
-      == values[..at].sum(each => squared(units_of(each, places) * values.size - mean.ratio().top))
-
-    offset = in_units(value, places).mul_int(values.size).sub(mean.numerator)
-    squares = squares.add(offset.mul(offset))
+  if values is [only] {
+    return Sums { places: only.places, total: only.units, squares: only.units.mul(only.units) }
   }
 
+  half = values.size / 2
+  var left = add_up(values[..half]), right = add_up(values[half..])
+  places = max(left.places, right.places)
+  proof widening_scales_the_sums(values[..half], left.places, places)
+  proof widening_scales_the_sums(values[half..], right.places, places)
+  left.widen(places)
+  right.widen(places)
+  Sums { places, total: left.total.add(right.total), squares: left.squares.add(right.squares) }
+}
+
+fn Sums.widen(edit self, places: Size) {
+  require @places <= places
+  spec factor = big.power(10, places - (old @places))
+  claim @places == places
+  claim @total.value() == (old @total).value() * factor
+  claim @squares.value() == (old @squares).value() * squared(factor)
+
+  if @places == places { return }
+  scale = power_of_ten(places - @places)
+  self = Sums { places, total: @total.mul(scale), squares: @squares.mul(scale.mul(scale)) }
+}
+
+fn Sums.mean(self, count: Size) -> Fraction {
+  Fraction { numerator: @total, denominator: power_of_ten(@places).mul_int(count) }
+}
+
+// A baseline's file has this fraction as it's written here, so it mustn't be reduced.
+fn Sums.variance(self, count: Size) -> Fraction {
+  bottom = power_of_ten(@places).mul_int(count)
   Fraction {
-    numerator: squares,
-    denominator: mean.denominator.mul(mean.denominator).mul_int(values.size - 1),
+    numerator: @squares.mul_int(count).sub(@total.mul(@total)).mul_int(count),
+    denominator: bottom.mul(bottom).mul_int(count - 1),
   }
 }
 

@@ -24,7 +24,7 @@ pub proof fn none_lies_between(mark: Number, value: Number) {
   powers_add(value.places, mark.places - value.places)
 }
 
-proof fn powers_add(a: Int, b: Int) {
+pub proof fn powers_add(a: Int, b: Int) {
   require a >= 0, b >= 0
   claim big.power(10, a + b) == big.power(10, a) * big.power(10, b)
 }

@@ -22,6 +22,33 @@ test "$code" = 1
 test "$(grep -c 'in control$' out)" = 31
 grep -q '^17 .* OUT OF CONTROL: 670 alarms, starting at shot 15001$' out
 
+# The same cavity has drifted, whether its window is short or has all of its later readings.
+code=0
+"$PROGRAM" status base.json readings.csv --upper 25.434 > latest || code=$?
+test "$code" = 1
+test "$(grep -c ' 0  steady$' latest)" = 31
+grep -q '^17  *15981-16000  25.42095  *0.00295  *3.62  *5.269  *0  DRIFTED up on its own$' latest
+
+code=0
+"$PROGRAM" status base.json readings.csv --latest 13000 --beyond 0.25 --upper 25.433 > all || code=$?
+test "$code" = 1
+test "$(grep -c 'steady$' all)" = 31
+grep -q '^17  *3001-16000  25.41823  *0.00023  *0.29  .* 0  DRIFTED up on its own$' all
+grep -q '^32  *3001-16000 .* 4333  steady$' all
+
+# If a window's readings were all scaled to the longest one's places, this would take many minutes.
+awk 'BEGIN {
+  printf "shot,cavity,value\n16001,1,25.4"
+  for (place = 0; place < 50000; place++) printf "1"
+  print ""
+  for (shot = 16002; shot <= 300000; shot++) printf "%d,1,25.%03d\n", shot, 401 + shot % 3
+}' > long.csv
+
+code=0
+"$PROGRAM" status base.json long.csv --latest 284000 --upper 25.45 > long || code=$?
+test "$code" = 3
+grep -q '^1  *16001-300000  25.40200 .* 0  steady$' long
+
 # The same readings, in a file for each of 400 shifts, get the same report.
 awk -F, 'NR == 1 { header = $0; next }
   { file = sprintf("shift-%03d.csv", int(($1 - 1) / 40)) }
