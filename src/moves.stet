@@ -1,5 +1,7 @@
 // How far a mean has moved from a baseline's, and whether that's drift. A deviation is a square
 // root, so sizes in deviations are compared by their squares.
+part proofs/moves
+
 import ./baseline { Baseline }
 import ./fraction { Fraction, Ratio }
 import ./limits { Side }
@@ -24,6 +26,23 @@ pub fn Move.of(mean: Fraction, baseline: Baseline) -> Move {
 // Whether |distance| is strictly more than threshold × √variance.
 pub spec fn passes(distance: Ratio, threshold: Number, variance: Fraction) -> Bool {
   distance.squared().exceeds(threshold.ratio().squared().times(variance.ratio()))
+}
+
+// Wherever the deviation can be written down, the squares give the same verdict as the plain
+// comparison. So a move that's exactly on its threshold is steady, and any larger one isn't.
+pub proof fn squaring_tips_no_move(move: Move, threshold: Threshold, sd: Fraction) {
+  spec amount = move.amount.ratio()
+  spec reach = threshold.ratio().times(sd.ratio())
+
+  require sd.sign() > 0
+  require not sd.ratio().squared().exceeds(move.variance.ratio())
+  require not move.variance.ratio().exceeds(sd.ratio().squared())
+
+  claim passes(amount, threshold, move.variance)
+    == (amount.exceeds(reach) or amount.negated().exceeds(reach))
+
+  limits.compare_by_squares(amount, threshold.ratio(), sd.ratio(), move.variance.ratio())
+  limits.compare_by_squares(amount.negated(), threshold.ratio(), sd.ratio(), move.variance.ratio())
 }
 
 fn is_past(distance: Fraction, threshold: Threshold, variance: Fraction) -> Bool {
@@ -55,6 +74,7 @@ pub fn Move.is_with(self, mold_move: Fraction, threshold: Threshold) -> Bool {
   // A cavity's drift is never put down to a mold that stayed still, or went the other way.
   claim if result { mold_move.sign() == @amount.sign() }
 
+  proof within_half_is_the_same_way(@amount.ratio(), mold_move.ratio())
   gap = @amount.sub(mold_move)
   doubled = gap.mul(Fraction.of(2))
   not is_past(gap, threshold, @variance) and doubled.mul(doubled).compare(@amount.mul(@amount)) <= 0
@@ -76,11 +96,15 @@ pub fn Move.in_deviations(self) -> Number {
   claim sign == 0 or @is_understated_by(result.stepped(-sign))
 
   exact = Line(Fraction.of(0), @amount, @variance.reciprocal())
-  if @amount.sign() < 0 {
+  rounded = if @amount.sign() < 0 {
     exact.round_down(deviation_places)
   } else {
     exact.round_up(deviation_places)
   }
+
+  proof falling_short(self, exact, rounded.ratio())
+  proof falling_short(self, exact, rounded.stepped(if @amount.sign() < 0 { 1 } else { -1 }))
+  rounded
 }
 
 pub fn median(take amounts: List<Fraction>) -> Fraction {

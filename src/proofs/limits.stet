@@ -1,7 +1,7 @@
 // The algebra behind the lemmas in limits.stet, and `Limit.rounded`.
 part of limits
 
-proof fn compare_by_squares(offset: Ratio, k: Ratio, sd: Ratio, variance: Ratio) {
+pub proof fn compare_by_squares(offset: Ratio, k: Ratio, sd: Ratio, variance: Ratio) {
   require offset.bottom > 0, k.bottom > 0, sd.bottom > 0, variance.bottom > 0
   require k.top >= 0, sd.top > 0
   require sd.top * sd.top * variance.bottom == variance.top * (sd.bottom * sd.bottom)
@@ -28,7 +28,7 @@ proof fn squaring_keeps_order(a: Int, b: Int) {
   claim (a > b) == (a > 0 and a * a > b * b)
 }
 
-proof fn scaling_keeps_order(a: Int, b: Int, scale: Int) {
+pub proof fn scaling_keeps_order(a: Int, b: Int, scale: Int) {
   require scale > 0
   claim (a * scale > b * scale) == (a > b)
 }
