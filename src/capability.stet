@@ -1,6 +1,7 @@
 // Capability indices, which compare a baseline's spread with the part's tolerance.
 import ./baseline { Baseline }
 import ./fraction { Fraction, Ratio }
+import ./limits
 import ./line { Line, signed_square_of }
 import ./number { Number }
 
@@ -43,6 +44,13 @@ pub spec fn is_index(index: Number, room: Ratio, deviations: Int, baseline: Base
     and overstates(next, room, deviations, baseline)
 }
 
+// Whether `cpk` is more than the exact index of either side.
+pub spec fn Tolerance.is_flattered_by(self, cpk: Number, baseline: Baseline) -> Bool {
+  mean = baseline.mean.ratio()
+  (@lower is some(lower) and overstates(cpk.ratio(), mean.minus(lower.ratio()), 3, baseline))
+    or (@upper is some(upper) and overstates(cpk.ratio(), upper.ratio().minus(mean), 3, baseline))
+}
+
 pub fn indices(baseline: Baseline, tolerance: Tolerance) -> Indices {
   spec mean = baseline.mean.ratio()
   claim if tolerance.lower is some(lower) {
@@ -66,11 +74,33 @@ pub fn indices(baseline: Baseline, tolerance: Tolerance) -> Indices {
   claim result.cpk == result.cpl or result.cpk == result.cpu
   claim if result.cpl is some(cpl) { result.cpk is some(cpk) and not cpk.exceeds(cpl) }
   claim if result.cpu is some(cpu) { result.cpk is some(cpk) and not cpk.exceeds(cpu) }
+  claim if result.cpk is some(cpk) { not tolerance.is_flattered_by(cpk, baseline) }
 
   cpl = tolerance.lower.map(lower => index(baseline.mean.sub(lower.fraction()), 3, baseline))
   cpu = tolerance.upper.map(upper => index(upper.fraction().sub(baseline.mean), 3, baseline))
   cp = tolerance.width().map(width => index(width, 6, baseline))
-  Indices { cp, cpl, cpu, cpk: lesser(cpl, cpu) }
+  cpk = lesser(cpl, cpu)
+  proof if cpk is some(less) and cpl is some(own) and tolerance.lower is some(lower) {
+    less_overstates_less(less, own, mean.minus(lower.ratio()), baseline)
+  }
+
+  proof if cpk is some(less) and cpu is some(own) and tolerance.upper is some(upper) {
+    less_overstates_less(less, own, upper.ratio().minus(mean), baseline)
+  }
+
+  Indices { cp, cpl, cpu, cpk }
+}
+
+// An index that's no higher than a side's own doesn't overstate that side.
+proof fn less_overstates_less(less: Number, own: Number, room: Ratio, baseline: Baseline) {
+  require room.bottom > 0, is_index(own, room, 3, baseline)
+  require less.places == 3, not less.ratio().exceeds(own.ratio())
+  claim not overstates(less.ratio(), room, 3, baseline)
+
+  (low, high) = (signed_square_of(less.ratio()).top, signed_square_of(own.ratio()).top)
+  scale = 9 * baseline.variance.ratio().top * (room.bottom * room.bottom)
+  prove low <= high
+  limits.scaling_keeps_order(low, high, scale)
 }
 
 fn Tolerance.width(self) -> Fraction? { (try @upper).fraction().sub((try @lower).fraction()) }

@@ -82,6 +82,8 @@ pub fn judge(frozen: Mold, cavity: Str, series: Series, chosen: [Rule]) -> Findi
   spec judged = series.readings.filter(reading => reading.shot > frozen.stretch.last)
   claim if frozen.cavities.get(cavity) is some(known) and known.baseline is :usable(baseline) {
     (result.verdict is :out_of_control(_)) == has_pattern(chosen, baseline, judged)
+      and (result.verdict is :no_later_readings) == (judged.size == 0)
+      and result.verdict is not :no_baseline
       and result.verdict == apply_rules(cavity, baseline, series.after(frozen.stretch.last), chosen)
   } else {
     result.verdict is :no_baseline
@@ -115,6 +117,7 @@ pub fn judge(frozen: Mold, cavity: Str, series: Series, chosen: [Rule]) -> Findi
 fn apply_rules(cavity: Str, baseline: Baseline, series: Series, chosen: [Rule]) -> Verdict {
   claim (result is :out_of_control(_)) == has_pattern(chosen, baseline, series.readings)
   claim if result is :in_control { series.readings.size > 0 }
+  claim (result is :no_later_readings) == (series.readings.size == 0) and result is not :no_baseline
   claim if result is :in_control and has_control_rules(chosen) {
     every reading in series.readings { is_inside(baseline, reading) }
   }

@@ -1,12 +1,14 @@
 // Says where each cavity of a mold stands now, going by its latest readings.
-import ./baseline { Baseline, MinReadings, average, estimate, mean_of, most_places }
+import ./baseline { Baseline, MinReadings, average, estimate, mean_of, most_places, varies }
 import ./capability { Tolerance, indices }
 import ./fraction { Fraction }
 import ./limits { Side }
 import ./mold { Mold }
+import ./monitor
 import ./moves { Move, Threshold, median, passes }
 import ./number { Number }
 import ./readings { Measured, Reading, Series, Shot }
+import ./rules { Rule }
 
 // Of two cavities, there's no telling which one moved.
 const fewest_for_mold_move = 3
@@ -96,6 +98,7 @@ pub spec fn Recent.describes(
     and (@drift == :above) == (is_drifted and amount.top > 0)
     and (@drift == :below) == (is_drifted and amount.top < 0)
     and (@drift is none) == not is_drifted
+    and @cpk == window_cpk(values, criteria.tolerance)
 }
 
 fn describe(window: [Reading], baseline: Baseline, criteria: Criteria) -> Recent {
@@ -116,10 +119,35 @@ fn describe(window: [Reading], baseline: Baseline, criteria: Criteria) -> Recent
 }
 
 // It goes by the window's own mean and deviation, so that it falls as a cavity drifts.
-fn window_cpk(values: [Number], tolerance: Tolerance) -> Number? {
+pub fn window_cpk(values: [Number], tolerance: Tolerance) -> Number? {
+  claim (result is none)
+    == ((tolerance.lower is none and tolerance.upper is none) or not varies(values))
+  claim if estimate(values, 2) is :usable(spread) { result == indices(spread, tolerance).cpk }
+
+  // The window never looks further inside either limit than it is.
+  claim if result is some(cpk) and estimate(values, 2) is :usable(spread) {
+    not tolerance.is_flattered_by(cpk, spread)
+  }
+
   if not tolerance.has_limit() { return none }
   :usable(spread) = estimate(values, 2) else return none
   indices(spread, tolerance).cpk
+}
+
+// `status` and `check` agree on which cavities have nothing to be judged by.
+pub proof fn check_gives_the_same_reasons(
+  frozen: Mold,
+  cavity: Str,
+  series: Series,
+  criteria: Criteria,
+  chosen: [Rule],
+) {
+  claim if standing(frozen, cavity, series, criteria) returns ours {
+    if monitor.judge(frozen, cavity, series, chosen) returns theirs {
+      (ours.verdict is :no_baseline) == (theirs.verdict is :no_baseline)
+        and (ours.verdict is :no_later_readings) == (theirs.verdict is :no_later_readings)
+    }
+  }
 }
 
 pub fn Standing.recent(self) -> read Recent? {
