@@ -34,7 +34,11 @@ pub fn Fraction.of(numerator: Int, denominator: Int = 1) -> Fraction {
   Fraction { numerator: Integer.from_int(numerator), denominator: Integer.from_int(denominator) }
 }
 
-pub fn Fraction.sign(self) -> Int { @numerator.sign() }
+pub fn Fraction.sign(self) -> Int {
+  claim result == if @ratio().top > 0 { 1 } else if @ratio().top < 0 { -1 } else { 0 }
+
+  @numerator.sign()
+}
 
 pub fn Fraction.neg(self) -> Fraction {
   claim result.ratio() == @ratio().negated()

@@ -81,7 +81,13 @@ pub fn Move.is_with(self, mold_move: Fraction, threshold: Threshold) -> Bool {
 }
 
 // The square of the move in deviations, which is exact, and puts moves in the order of their size.
-pub fn Move.squared_size(self) -> Fraction { @amount.mul(@amount).mul(@variance.reciprocal()) }
+pub fn Move.squared_size(self) -> Fraction {
+  spec variance = @variance.ratio()
+  claim result.ratio()
+    == @amount.ratio().squared().times(Ratio { top: variance.bottom, bottom: variance.top })
+
+  @amount.mul(@amount).mul(@variance.reciprocal())
+}
 
 // Whether |count| × √variance is less than the size of the move.
 pub spec fn Move.is_understated_by(self, count: Ratio) -> Bool {
@@ -107,11 +113,30 @@ pub fn Move.in_deviations(self) -> Number {
   rounded
 }
 
-pub fn median(take amounts: List<Fraction>) -> Fraction {
-  require amounts.size > 0
+pub fn ascending(amounts: [Fraction]) -> List<Fraction> {
+  claim is_permutation(result, amounts) and result.size == amounts.size
 
-  amounts.sort_with((a, b) => a.compare(b) < 0)
-  middle = amounts.size / 2
-  if amounts.size % 2 == 1 { return amounts[middle] }
-  amounts[middle - 1].add(amounts[middle]).mul(Fraction.of(1, 2))
+  // Proving this would take a proof that multiplying big numbers always returns.
+  tested claim every at in 1..result.size { not result[at - 1].ratio().exceeds(result[at].ratio()) }
+
+  var sorted = amounts.list()
+  sorted.sort_with((a, b) => a.compare(b) < 0)
+  sorted
+}
+
+pub fn median(amounts: [Fraction]) -> Fraction {
+  spec order = ascending(amounts)
+  spec half = amounts.size / 2
+  require amounts.size > 0
+  claim if amounts.size % 2 == 1 {
+    result == order[half]
+  } else {
+    result.ratio()
+      == order[half - 1].ratio().plus(order[half].ratio()).times(Ratio { top: 1, bottom: 2 })
+  }
+
+  sorted = ascending(amounts)
+  middle = sorted.size / 2
+  if sorted.size % 2 == 1 { return sorted[middle] }
+  sorted[middle - 1].add(sorted[middle]).mul(Fraction.of(1, 2))
 }

@@ -49,7 +49,11 @@ pub RepeatedShot is Shown {
 // A cavity and shot that's in two files, which are given by their positions.
 pub data Overlap { cavity: Text, shot: Shot, first: Size, second: Size }
 
-pub fn Series.empty() -> Series { Series { readings: [] } }
+pub fn Series.empty() -> Series {
+  claim result.readings.size == 0
+
+  Series { readings: [] }
+}
 
 // Sorts a cavity's readings by shot.
 pub fn Series.of(cavity: Str, take readings: List<Reading>) -> Series {

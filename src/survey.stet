@@ -156,12 +156,21 @@ pub fn Standing.recent(self) -> read Recent? {
 
 // The median of the judged cavities' moves, or none if there are too few of them.
 pub fn mold_move(standings: Standings) -> Fraction? {
+  spec judged = standings.filter_map((_, each) => {
+    if each.verdict is :judged(recent) { recent.move.amount } else { none }
+  })
+
+  claim result == if judged.size < 3 { none } else { median(judged) }
+
   amounts = standings.filter_map((_, each) => each.recent()?.move.amount)
   if amounts.size < fewest_for_mold_move { none } else { median(amounts) }
 }
 
 // The cavities' names, from the largest move in deviations to the smallest, and then the unjudged.
 pub fn ranking(standings: Standings) -> List<Text> {
+  // No cavity is left out of the table.
+  claim result.size == standings.size and every name, _ in standings { result.has(name) }
+
   var sizes = standings.map((name, each) => (name, each.recent().map(it => it.move.squared_size())))
   sizes.sort_with((a, b) => is_larger(a.1, b.1))
   sizes.map(((name, _)) => name)
