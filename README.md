@@ -156,6 +156,17 @@ Proved:
   nearest. In an alarm, the mean is rounded as a limit.
 - **Capability.** Cp, Cpl and Cpu are the exact values rounded down to three places, and Cpk is the
   lesser side. There's no index for a tolerance limit that wasn't given.
+- **Drift.** `status` judges a cavity just when it has a baseline and a full window, and by the exact
+  mean of its own last readings after the stretch. It has drifted, up or down, just when that mean's
+  move is strictly more than its threshold. Where `check` has no baseline or no later readings to go
+  by, neither has `status`. A drift is `with the mold` just as described above, and so never when
+  the mold stayed still or went the other way.
+- **Scrap.** A cavity's scrap is just its own later readings that are out of tolerance, in shot
+  order, whether it's judged or not. `status` reports that all is well just when every cavity is
+  judged and steady, and has no scrap.
+- **The status table.** No cavity is left out of the ranking. `in sd` is the exact move in
+  deviations, rounded away from zero. A window's Cpk comes from its own exact mean and deviation, is
+  rounded down, and is never better than either side's.
 
 The proofs stop at the text that comes in and goes out. These are only tested:
 
@@ -167,14 +178,17 @@ The proofs stop at the text that comes in and goes out. These are only tested:
   its fractions is proved to read back.
 - That a change to a baseline changes its checksum, and a change to its layout doesn't.
 - All that's printed, including the warnings, and which numbers go in which row and column.
+- The sorting of cavities' moves. So the order of the status table is only tested, and so is that the
+  mold's move is the middle one.
 - That the default rules are Western Electric's.
 - That a command finishes, how long it takes and that it doesn't panic. The proofs are about calls
   that return.
 
-The path from CSV to alarms is also compared with a plain model on generated readings. That a usable
-baseline's variance is positive is checked at run time.
+The path from CSV to alarms is also compared with a plain model on generated readings, and so is all
+that `status` prints. That a usable baseline's variance is positive is checked at run time.
 
-A verdict is only as good as the files that it's given. These aren't noticed, and can hide an alarm:
+A verdict is only as good as the files that it's given. These aren't noticed, and can hide an alarm,
+a drift or scrap:
 
 - A changed digit in the numerators or the stretch of a baseline file that has no checksum.
 - A file of readings that's cut short between two lines. A cut anywhere else leaves it with no last
@@ -183,3 +197,4 @@ A verdict is only as good as the files that it's given. These aren't noticed, an
 - A pattern that starts in a file which this run of `check` wasn't given.
 
 Five million readings take about 12 seconds and 500 MB to check, or 650 MB from 5,000 files.
+`status` takes about 3 seconds on them for any window, and 750 MB if it lists them all as scrap.
