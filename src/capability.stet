@@ -115,5 +115,19 @@ fn index(room: Fraction, deviations: Int, baseline: Baseline) -> Number {
   claim is_index(result, room.ratio(), deviations, baseline)
 
   spread_squared = Fraction.of(deviations * deviations).mul(baseline.variance)
-  Line(Fraction.of(0), room, spread_squared.reciprocal()).round_down(index_places)
+  exact = Line(Fraction.of(0), room, spread_squared.reciprocal())
+  rounded = exact.round_down(index_places)
+  proof above_is_overstated(exact, rounded.ratio(), room.ratio(), deviations, baseline)
+  proof above_is_overstated(exact, rounded.stepped(1), room.ratio(), deviations, baseline)
+  rounded
+}
+
+proof fn above_is_overstated(exact: Line, x: Ratio, room: Ratio, count: Int, baseline: Baseline) {
+  spec variance = baseline.variance.ratio()
+  spec per_spread = Ratio { top: variance.bottom, bottom: count * count * variance.top }
+
+  require exact.center.ratio() == Ratio { top: 0, bottom: 1 }
+  require exact.square.ratio() == signed_square_of(room).times(per_spread)
+
+  claim (exact.position_of(x) is :above) == overstates(x, room, count, baseline)
 }
