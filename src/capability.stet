@@ -1,7 +1,6 @@
 // Capability indices, which compare a baseline's spread with the part's tolerance.
 import ./baseline { Baseline }
 import ./fraction { Fraction, Ratio }
-import ./limits
 import ./line { Line, signed_square_of }
 import ./number { Number }
 
@@ -80,10 +79,13 @@ pub fn indices(baseline: Baseline, tolerance: Tolerance) -> Indices {
   cpu = tolerance.upper.map(upper => index(upper.fraction().sub(baseline.mean), 3, baseline))
   cp = tolerance.width().map(width => index(width, 6, baseline))
   cpk = lesser(cpl, cpu)
+
+  // The lesser index doesn't overstate the lower side,
   proof if cpk is some(less) and cpl is some(own) and tolerance.lower is some(lower) {
     less_overstates_less(less, own, mean.minus(lower.ratio()), baseline)
   }
 
+  // nor the upper.
   proof if cpk is some(less) and cpu is some(own) and tolerance.upper is some(upper) {
     less_overstates_less(less, own, upper.ratio().minus(mean), baseline)
   }
@@ -98,9 +100,7 @@ proof fn less_overstates_less(less: Number, own: Number, room: Ratio, baseline: 
   claim not overstates(less.ratio(), room, 3, baseline)
 
   (low, high) = (signed_square_of(less.ratio()).top, signed_square_of(own.ratio()).top)
-  scale = 9 * baseline.variance.ratio().top * (room.bottom * room.bottom)
   prove low <= high
-  limits.scaling_keeps_order(low, high, scale)
 }
 
 fn Tolerance.width(self) -> Fraction? { (try @upper).fraction().sub((try @lower).fraction()) }

@@ -11,11 +11,6 @@ proof fn within_half_is_the_same_way(a: Ratio, b: Ratio) {
 
   (x, y) = (a.top * b.bottom, b.top * a.bottom)
   limits.scaling_keeps_order(4 * (x - y) * (x - y), x * x, a.bottom * a.bottom)
-  whole_numbers_within_half(x, y)
-}
-
-proof fn whole_numbers_within_half(x: Int, y: Int) {
-  claim 4 * (x - y) * (x - y) > x * x or ((x > 0) == (y > 0) and (x < 0) == (y < 0))
 }
 
 // A count falls short of the exact one if it's on the wrong side of zero, or understates the move.
