@@ -1,14 +1,19 @@
 # Notes
 
 ## Open questions
-None.
+- Should a reading before `--since` still count toward a pattern that a new reading completes? The
+  ticket says that old readings raise no alarm, which could mean leaving them out altogether. But then
+  a run of 8, with 5 readings yesterday and 3 today, would be reported on neither morning, against
+  rule 4. So they count, and are listed behind the alarm. For the same reason, a run that was reported
+  yesterday is reported again if today's readings keep it going.
 
 ## Rules that must always hold
 1. A reading exactly on a limit is inside it, and one exactly on the mean is on neither side.
    Rounding never tips a reading across.
 2. A cavity's mean and deviation are exactly those of its own readings in the stretch that I chose.
 3. New readings never move a baseline, and no command changes a baseline's file.
-4. Whenever readings complete one of my patterns I get an alarm, and never otherwise.
+4. Whenever readings complete one of my patterns I get an alarm, and never otherwise. With `--since`,
+   that's whenever a reading from that shot on completes one, even if it began before that shot.
 5. Every alarm names the cavity, the rule and the readings behind it, and no others.
 6. A cavity that couldn't be judged is never reported as being in control.
 7. A capability index never looks better than it is, whether it's a baseline's or a window's.
@@ -22,6 +27,9 @@ None.
     rounding nor another cavity's readings can change that.
 15. `status` lists every later reading that's out of tolerance under its own cavity, and no other.
 16. A printed `in sd` never looks smaller than it is.
+17. A cavity with no reading from the `--since` shot on is never reported as being in control.
+18. If `--since` is the first shot after the stretch, the alarms, the counts and the exit code are just
+    those of `check` without it.
 
 ## Other rules
 - Columns are found by name, in any case and order, and others are ignored, whatever they're called.
@@ -55,11 +63,17 @@ None.
   taken for an older one, and opens with a warning.
 - `check` judges only shots after the stretch, and counts the rest as `earlier`. Shot numbers are the
   mold's lifetime count, and are never reset.
+- `--since` has to be after the stretch, and to fit in 64 bits as any shot does. A bad one is refused
+  before any readings are read.
+- Readings before `--since` are counted as `earlier` too, and raise no alarm. Their files are still
+  read, refused and warned of as usual. Readings up to the stretch's end never count toward a pattern.
 - `check` remembers nothing between runs, so a pattern is only found within the files of one run.
 - "In a row" counts a cavity's readings, so a shot that wasn't measured doesn't end a run.
 - "2 of 3" is raised by a reading that counts, as soon as there are two, even with no third yet.
 - A rule that's given twice is printed with its first spelling, and the control limits come first.
-- Overlapping matches of one rule make one alarm, which gives the shot that first completed it.
+- Overlapping matches of one rule make one alarm, which gives the shot that first completed it. With
+  `--since`, only matches that are completed from that shot on make up an alarm. So it gives the first
+  of those, and lists older readings only as far back as that match reaches.
 - A cavity that isn't in the baseline, or has no later readings, is `NOT JUDGED`. Any other with a
   usable baseline is judged on the later readings that it has, however few.
 - Means, deviations and limits are printed with two more places than the baseline's readings have.
