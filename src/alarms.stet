@@ -122,12 +122,20 @@ pub spec fn is_evidence(
     }
 }
 
-pub fn find(cavity: Str, rule: Rule, baseline: Baseline, series: Series) -> List<Alarm> {
+// Readings up to the shot `seen` raise no alarm, but count toward a pattern that a later one
+// completes.
+pub fn find(
+  cavity: Str,
+  rule: Rule,
+  baseline: Baseline,
+  series: Series,
+  seen: Shot,
+) -> List<Alarm> {
   spec readings = series.readings
 
   // No pattern is missed, and nor is any reading that counts toward it.
   claim every at in 0..readings.size {
-    if completes(rule, baseline, readings, at) {
+    if readings[at].shot > seen and completes(rule, baseline, readings, at) {
       any alarm in result {
         every i in window_of(rule).start_for(at)..=at {
           if counts(rule, baseline, readings, i) { alarm.readings.has(readings[i]) }
@@ -143,10 +151,13 @@ pub fn find(cavity: Str, rule: Rule, baseline: Baseline, series: Series) -> List
     }
   }
 
+  // No alarm is old news.
+  claim every alarm in result { alarm.shot > seen }
+
   // An alarm is about one whole run. It has the shot that raised it, and just that run's readings.
   claim every alarm in result {
     any run: Run {
-      run.is_whole(window_of(rule), marks_of(rule, baseline, readings))
+      run.is_whole(window_of(rule), marks_of(rule, baseline, readings), series.count_through(seen))
         and alarm.shot == readings[run.raised].shot
         and is_evidence(alarm.readings, rule, readings, marks_of(rule, baseline, readings), run)
     }
@@ -170,7 +181,8 @@ pub fn find(cavity: Str, rule: Rule, baseline: Baseline, series: Series) -> List
   }
 
   marks = mark(rule, baseline, series.readings)
-  found = window_of(rule).find_runs(marks)
+  from = series.count_through(seen)
+  found = window_of(rule).find_runs(marks, from)
 
   // Only marked readings are listed for a zone, and each of those is beyond its limit.
   prove if rule is :beyond(_, limit) {
@@ -186,14 +198,14 @@ pub fn find(cavity: Str, rule: Rule, baseline: Baseline, series: Series) -> List
         and is_trend(readings[run.start - 1..run.end + 1], direction)
     }
   } by {
-    runs_are_trends(rule, baseline, readings, found)
+    runs_are_trends(rule, baseline, readings, from, found)
   }
 
   found.map(run => Alarm {
     cavity,
     rule,
     shot: series.readings[run.raised].shot,
-    readings: evidence(rule, series.readings, marks, run),
+    readings: evidence(rule, series.readings, marks, from, run),
   })
 }
 
@@ -213,9 +225,9 @@ fn mark(rule: Rule, baseline: Baseline, series: [Reading]) -> List<Bool> {
 }
 
 // Returns the marked readings of a run, after the one that a trend started from.
-fn evidence(rule: Rule, series: [Reading], marks: [Bool], run: Run) -> List<Reading> {
+fn evidence(rule: Rule, series: [Reading], marks: [Bool], from: Size, run: Run) -> List<Reading> {
   require marks.size == series.size
-  proved require run.is_whole(window_of(rule), marks)
+  proved require run.is_whole(window_of(rule), marks, from)
   proved require if rule is :trend(_, _) { not marks[0] }
   claim is_evidence(result, rule, series, marks, run)
   claim every at in run.start..=run.end {
@@ -231,7 +243,7 @@ fn evidence(rule: Rule, series: [Reading], marks: [Bool], run: Run) -> List<Read
   prove if rule is :trend(_, _) {
     every at in run.start..=run.end { marks[at] }
   } by {
-    runs.a_run_in_a_row_has_no_gaps(window_of(rule), marks, run)
+    runs.a_run_in_a_row_has_no_gaps(window_of(rule), marks, from, run)
   }
 
   var behind = List<Reading>()

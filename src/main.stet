@@ -231,17 +231,18 @@ fn check(frozen: Mold, files: Files, options: CheckOptions) -> Status {
       and patterns == options.patterns
       and last load_readings(source) returned measured
       and source == files
-      and result == drift_status(monitor.check(frozen, measured, chosen))
+      and result == drift_status(monitor.check(frozen, measured, chosen, frozen.stretch.last))
   }
 
   // Whatever the rules are, a mold isn't passed with a cavity unmeasured or a reading out of
   // limits.
   claim if succeeds and result.exit_code == 0 {
-    last load_readings returned measured and monitor.all_within_limits(frozen, measured)
+    last load_readings returned measured
+      and monitor.all_within_limits(frozen, measured, frozen.stretch.last)
   }
 
   chosen = rules.rule_set(options.patterns) catch e { fail Problem { message: "{e}" } }
-  findings = monitor.check(frozen, load_readings(files), chosen)
+  findings = monitor.check(frozen, load_readings(files), chosen, frozen.stretch.last)
   print(report.drift(frozen, findings))
   drift_status(findings)
 }

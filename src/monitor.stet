@@ -3,7 +3,7 @@ import ./alarms { Alarm, completes }
 import ./baseline { Baseline }
 import ./limits { control_limit }
 import ./mold { Mold }
-import ./readings { Measured, Reading, Series }
+import ./readings { Measured, Reading, Series, Shot }
 import ./rules { Rule, control_rule }
 
 pub type Verdict =
@@ -12,32 +12,33 @@ pub type Verdict =
   | no_baseline
   | no_later_readings
 
-// `later` counts the cavity's readings after the stretch, and `earlier` the rest.
+// `later` counts the cavity's readings that are new, and `earlier` the rest.
 pub data Finding { earlier: Size, later: Size, verdict: Verdict }
 
 pub type Findings = Map<Text, Finding>
 
-pub spec fn has_pattern(chosen: [Rule], baseline: Baseline, series: [Reading]) -> Bool {
+// Whether a reading after the shot `seen` completes a pattern, wherever in the series that began.
+pub spec fn has_pattern(chosen: [Rule], baseline: Baseline, series: [Reading], seen: Shot) -> Bool {
   any rule in chosen {
-    any at in 0..series.size { completes(rule, baseline, series, at) }
+    any at in 0..series.size {
+      series[at].shot > seen and completes(rule, baseline, series, at)
+    }
   }
 }
 
 // Whether the cavity has a baseline and later readings, and none of them is beyond a control limit.
-pub spec fn is_within_limits(frozen: Mold, cavity: Str, series: Series) -> Bool {
+pub spec fn is_within_limits(frozen: Mold, cavity: Str, series: Series, seen: Shot) -> Bool {
   opaque
 
   frozen.cavities.get(cavity) is some(known)
     and known.baseline is :usable(baseline)
-    and any reading in series.readings { reading.shot > frozen.stretch.last }
-    and every reading in series.readings {
-      reading.shot <= frozen.stretch.last or is_inside(baseline, reading)
-    }
+    and any reading in series.readings { reading.shot > seen }
+    and every reading in series.readings { reading.shot <= seen or is_inside(baseline, reading) }
 }
 
-pub spec fn all_within_limits(frozen: Mold, measured: Measured) -> Bool {
+pub spec fn all_within_limits(frozen: Mold, measured: Measured, seen: Shot) -> Bool {
   every name, _ in frozen.cavities { measured.has(name) }
-    and every name, series in measured { is_within_limits(frozen, name, series) }
+    and every name, series in measured { is_within_limits(frozen, name, series, seen) }
 }
 
 pub spec fn is_inside(baseline: Baseline, reading: Reading) -> Bool {
@@ -49,17 +50,27 @@ pub spec fn has_control_rules(chosen: [Rule]) -> Bool {
   chosen.has(control_rule(:above)) and chosen.has(control_rule(:below))
 }
 
-proof fn one_stray_reading_is_a_pattern(chosen: [Rule], baseline: Baseline, series: [Reading]) {
+proof fn one_stray_reading_is_a_pattern(
+  chosen: [Rule],
+  baseline: Baseline,
+  series: [Reading],
+  seen: Shot,
+) {
   require has_control_rules(chosen)
-  claim has_pattern(chosen, baseline, series)
-    or every reading in series { is_inside(baseline, reading) }
+  claim has_pattern(chosen, baseline, series, seen)
+    or every reading in series { reading.shot <= seen or is_inside(baseline, reading) }
 }
 
-// Covers the baseline's cavities, and then any that only the readings have.
-pub fn check(frozen: Mold, measured: Measured, chosen: [Rule]) -> Findings {
-  claim every name, series in measured { result.get(name) == judge(frozen, name, series, chosen) }
+// Covers the baseline's cavities, and then any that only the readings have. `seen` is the last shot
+// that's old news.
+pub fn check(frozen: Mold, measured: Measured, chosen: [Rule], seen: Shot) -> Findings {
+  require seen >= frozen.stretch.last
+  claim every name, series in measured {
+    result.get(name) == judge(frozen, name, series, chosen, seen)
+  }
+
   claim every name, _ in frozen.cavities {
-    measured.has(name) or result.get(name) == judge(frozen, name, Series.empty(), chosen)
+    measured.has(name) or result.get(name) == judge(frozen, name, Series.empty(), chosen, seen)
   }
 
   claim every name, _ in result { measured.has(name) or frozen.cavities.has(name) }
@@ -67,81 +78,92 @@ pub fn check(frozen: Mold, measured: Measured, chosen: [Rule]) -> Findings {
 
   claim every name, finding in result {
     if finding.verdict is :in_control and has_control_rules(chosen) {
-      measured.get(name) is some(series) and is_within_limits(frozen, name, series)
+      measured.get(name) is some(series) and is_within_limits(frozen, name, series, seen)
     }
   }
 
   var findings = Findings()
-  for name, _ in frozen.cavities { findings[name] = judge(frozen, name, Series.empty(), chosen) }
+  for name, _ in frozen.cavities {
+    findings[name] = judge(frozen, name, Series.empty(), chosen, seen)
+  }
 
-  for name, series in measured { findings[name] = judge(frozen, name, series, chosen) }
+  for name, series in measured { findings[name] = judge(frozen, name, series, chosen, seen) }
   findings
 }
 
-pub fn judge(frozen: Mold, cavity: Str, series: Series, chosen: [Rule]) -> Finding {
-  spec judged = series.readings.filter(reading => reading.shot > frozen.stretch.last)
+pub fn judge(frozen: Mold, cavity: Str, series: Series, chosen: [Rule], seen: Shot) -> Finding {
+  require seen >= frozen.stretch.last
+
+  spec watched = series.readings.filter(reading => reading.shot > frozen.stretch.last)
+  spec judged = series.readings.filter(reading => reading.shot > seen)
   claim if frozen.cavities.get(cavity) is some(known) and known.baseline is :usable(baseline) {
-    (result.verdict is :out_of_control(_)) == has_pattern(chosen, baseline, judged)
+    (result.verdict is :out_of_control(_)) == has_pattern(chosen, baseline, watched, seen)
       and (result.verdict is :no_later_readings) == (judged.size == 0)
       and result.verdict is not :no_baseline
-      and result.verdict == apply_rules(cavity, baseline, series.after(frozen.stretch.last), chosen)
+      and result.verdict
+        == apply_rules(cavity, baseline, series.after(frozen.stretch.last), chosen, seen)
   } else {
     result.verdict is :no_baseline
   }
 
   // A cavity is never passed without having been looked at.
   claim if result.verdict is :in_control {
-    any reading in series.readings { reading.shot > frozen.stretch.last }
+    any reading in series.readings { reading.shot > seen }
   }
 
   claim if result.verdict is :in_control and has_control_rules(chosen) {
-    is_within_limits(frozen, cavity, series)
+    is_within_limits(frozen, cavity, series, seen)
   }
 
   claim result.later == judged.size and result.earlier + result.later == series.readings.size
 
-  later = series.after(frozen.stretch.last)
   verdict = if frozen.cavities.get(cavity) is some(known) and known.baseline is :usable(baseline) {
-    apply_rules(cavity, baseline, later, chosen)
+    // Old readings stay in, or a pattern that's split between two mornings would be seen on
+    // neither.
+    apply_rules(cavity, baseline, series.after(frozen.stretch.last), chosen, seen)
   } else {
     Verdict.no_baseline
   }
 
-  Finding {
-    earlier: series.readings.size - later.readings.size,
-    later: later.readings.size,
-    verdict,
-  }
+  earlier = series.count_through(seen)
+  Finding { earlier, later: series.readings.size - earlier, verdict }
 }
 
-fn apply_rules(cavity: Str, baseline: Baseline, series: Series, chosen: [Rule]) -> Verdict {
-  claim (result is :out_of_control(_)) == has_pattern(chosen, baseline, series.readings)
-  claim if result is :in_control { series.readings.size > 0 }
-  claim (result is :no_later_readings) == (series.readings.size == 0) and result is not :no_baseline
+fn apply_rules(
+  cavity: Str,
+  baseline: Baseline,
+  series: Series,
+  chosen: [Rule],
+  seen: Shot,
+) -> Verdict {
+  spec has_news = any reading in series.readings { reading.shot > seen }
+  claim (result is :out_of_control(_)) == has_pattern(chosen, baseline, series.readings, seen)
+  claim if result is :in_control { has_news }
+  claim (result is :no_later_readings) == (not has_news) and result is not :no_baseline
   claim if result is :in_control and has_control_rules(chosen) {
-    every reading in series.readings { is_inside(baseline, reading) }
+    every reading in series.readings { reading.shot <= seen or is_inside(baseline, reading) }
   }
 
-  // A cavity with no pattern is passed, unless it has no readings.
+  // A cavity with no pattern is passed, unless it has no new readings.
   claim (result is :in_control)
-    == (series.readings.size > 0 and not has_pattern(chosen, baseline, series.readings))
+    == (has_news and not has_pattern(chosen, baseline, series.readings, seen))
   claim if result is :out_of_control(all) { all.sorted((a, b) => a.shot < b.shot) }
   claim if result is :out_of_control(all) {
-    is_permutation(all, chosen.flat_map(rule => alarms.find(cavity, rule, baseline, series)))
+    is_permutation(all, chosen.flat_map(rule => alarms.find(cavity, rule, baseline, series, seen)))
   }
 
-  if series.readings.is_empty() { return :no_later_readings }
+  if series.count_through(seen) == series.readings.size { return :no_later_readings }
   var raised = List<Alarm>()
   for done, rule in chosen {
-    invariant raised.is_empty() == not has_pattern(chosen[..done], baseline, series.readings)
+    invariant raised.is_empty() == not has_pattern(chosen[..done], baseline, series.readings, seen)
 
-    raised.append(alarms.find(cavity, rule, baseline, series))
+    raised.append(alarms.find(cavity, rule, baseline, series, seen))
   }
 
   prove if has_control_rules(chosen) and raised.is_empty() {
-    every reading in series.readings { is_inside(baseline, reading) }
+    every reading in series.readings { reading.shot <= seen or is_inside(baseline, reading) }
   } by {
-    one_stray_reading_is_a_pattern(chosen, baseline, series.readings)
+    one_stray_reading_is_a_pattern(chosen, baseline, series.readings, seen)
   }
 
   if raised.is_empty() { return :in_control }

@@ -3,9 +3,9 @@ import ./mold { Stretch }
 // A has mean 0 and deviation 1, B has mean 100 and deviation 10, and C has no variation.
 const good = "shot,cavity,value\n2,A,-1\n3,A,0\n4,A,1\n2,B,90\n3,B,100\n4,B,110\n2,C,1\n3,C,1\n"
 
-fn findings_for(more_rows: Str, patterns: [Text] = []) -> Findings {
+fn findings_for(more_rows: Str, patterns: [Text] = [], seen: Shot = 4) -> Findings {
   frozen = mold.freeze(readings.parse(good), Stretch { first: 2, last: 4 }, 2)
-  check(frozen, readings.parse(good + more_rows), rules.rule_set(patterns))
+  check(frozen, readings.parse(good + more_rows), rules.rule_set(patterns), seen)
 }
 
 fn alarms_of(finding: Finding?) -> List<Text> {
@@ -40,6 +40,12 @@ test "alarms are in the order of their shots, and then of the rules" {
 test "a cavity that can't be judged isn't in control" {
   expect findings_for("5,C,1\n5,new,1\n").map((name, finding) => "{name} {finding.verdict}")
     == ["A no_later_readings", "B no_later_readings", "C no_baseline", "new no_baseline"]
+}
+
+test "readings that were already seen are counted as earlier, and can't pass or fail a cavity" {
+  findings = findings_for("5,A,99\n5,B,100\n7,A,0\n", seen: each(5, 6))
+  expect findings.get("A") == Finding { earlier: 4, later: 1, verdict: :in_control }
+  expect findings.get("B") == Finding { earlier: 4, later: 0, verdict: :no_later_readings }
 }
 
 // The rest of this file compares the path from CSV to alarms with a plain model, which works in
@@ -96,9 +102,10 @@ fn Pattern.completed_by(self, base: [Value], later: [Value], at: Int) -> List<In
   behind
 }
 
-fn model_alarms(pattern: Pattern, base: [Value], later: [Value]) -> List<ModelAlarm> {
+// The first `stale` of the later values are old news.
+fn model_alarms(pattern: Pattern, base: [Value], later: [Value], stale: Size) -> List<ModelAlarm> {
   var found = List<ModelAlarm>()
-  for at in 0..later.size {
+  for at in stale..later.size {
     behind = (pattern.completed_by(base, later, at) else continue).map(i => base.size + i)
 
     // Two trends that only touch at one reading don't have a step in common.
@@ -113,7 +120,13 @@ fn model_alarms(pattern: Pattern, base: [Value], later: [Value]) -> List<ModelAl
   found
 }
 
-test "alarms match a plain model" (extra: List<Value>, later: List<Value>, pattern: Pattern) {
+test "alarms match a plain model" (
+  extra: List<Value>,
+  later: List<Value>,
+  pattern: Pattern,
+  cut: u8,
+) {
+  stale = each(0, cut % (later.size + 2))
   var base: List<Value> = [-1, 0, 1]
   base.extend(extra.first_items(extra.size % 3))
 
@@ -126,18 +139,22 @@ test "alarms match a plain model" (extra: List<Value>, later: List<Value>, patte
   measured = readings.parse(text)
   saved = mold.freeze(measured, Stretch { first: 0, last: base.size - 1 }, 3).encode()
   chosen = rules.rule_set([pattern.words()])
-  finding = check(mold.decode(saved), measured, chosen).get("A") else panic("A was measured")
+  finding = check(mold.decode(saved), measured, chosen, base.size - 1 + stale).get("A")
+    else panic("A was measured")
 
   var patterns: List<Pattern> = [:zone(1, 0, true, 3), :zone(1, 0, false, 3)]
   patterns.push_unique(pattern)
-  expected = patterns.flat_map(each => model_alarms(each, base, later)).sorted_by(each => each.shot)
+  expected =
+    patterns.flat_map(each => model_alarms(each, base, later, stale)).sorted_by(each => each.shot)
+  expect finding.earlier == base.size + min(stale, later.size)
+  expect finding.later == max(later.size - stale, 0)
   match finding.verdict {
     :out_of_control(raised) => expect raised.map(alarm => ModelAlarm {
       shot: alarm.shot,
       shots: alarm.readings.map(reading => reading.shot),
     }) == expected
-    :in_control => expect expected.is_empty() and not later.is_empty()
-    :no_later_readings => expect later.is_empty()
+    :in_control => expect expected.is_empty() and stale < later.size
+    :no_later_readings => expect stale >= later.size
     :no_baseline => panic("A's baseline varies")
   }
 }

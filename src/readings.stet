@@ -81,6 +81,14 @@ pub fn Series.after(self, shot: Shot) -> Series {
   Series { readings: @readings.filter(reading => reading.shot > shot) }
 }
 
+// How many readings there are up to and including this shot.
+pub fn Series.count_through(self, shot: Shot) -> Size {
+  claim result == @readings.count(reading => reading.shot <= shot)
+  claim every at, reading in @readings { (at < result) == (reading.shot <= shot) }
+
+  @readings.partition_point(reading => reading.shot <= shot)
+}
+
 pub fn Series.last_shot(self) -> Shot? {
   claim every reading in @readings { result is some(last) and reading.shot <= last }
   claim if result is some(last) {

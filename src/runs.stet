@@ -5,6 +5,8 @@ part proofs/runs
 pub data Window { needed: Int, size: Int } where 1 <= needed <= size
 
 // The marks from `start` to `end`. The window was first met at `raised`, and last met at `end`.
+// Runs are sought from some position on. A window that ends before it is no part of any run, but
+// one that ends later may reach back over it.
 pub data Run { start: Size, raised: Size, end: Size }
 
 // Near the start of the row, a window holds only the marks that there are.
@@ -21,25 +23,25 @@ pub spec fn Run.includes_window(self, window: Window, at: Int) -> Bool {
   @start <= window.start_for(at) and @raised <= at <= @end
 }
 
-pub spec fn Run.is_real(self, window: Window, marks: [Bool]) -> Bool {
+pub spec fn Run.is_real(self, window: Window, marks: [Bool], from: Size) -> Bool {
   @start == window.start_for(@raised)
-    and @raised <= @end
+    and from <= @raised <= @end
     and window.is_met_at(marks, @raised)
     and window.is_met_at(marks, @end)
 }
 
 // Whether the window that ends at `at` takes in the end of an earlier one that was met.
-pub spec fn Window.carries_on_at(self, marks: [Bool], at: Int) -> Bool {
-  any earlier in @start_for(at)..at { @is_met_at(marks, earlier) }
+pub spec fn Window.carries_on_at(self, marks: [Bool], from: Size, at: Int) -> Bool {
+  any earlier in @start_for(at)..at { earlier >= from and @is_met_at(marks, earlier) }
 }
 
 // Whether this is all of one run, and nothing of another.
-pub spec fn Run.is_whole(self, window: Window, marks: [Bool]) -> Bool {
-  @is_real(window, marks)
-    and not window.carries_on_at(marks, @raised)
+pub spec fn Run.is_whole(self, window: Window, marks: [Bool], from: Size) -> Bool {
+  @is_real(window, marks, from)
+    and not window.carries_on_at(marks, from, @raised)
     and every at in @raised + 1..marks.size {
       if window.is_met_at(marks, at) {
-        if at <= @end { window.carries_on_at(marks, at) } else { window.start_for(at) > @end }
+        if at <= @end { window.carries_on_at(marks, from, at) } else { window.start_for(at) > @end }
       }
     }
 }
@@ -50,36 +52,36 @@ pub proof fn a_full_window_has_no_gaps(window: Window, marks: [Bool], at: Int) {
     == (at + 1 >= window.size and every i in at + 1 - window.size..=at { marks[i] })
 }
 
-pub proof fn a_run_in_a_row_has_no_gaps(window: Window, marks: [Bool], run: Run) {
-  require window.needed == window.size, run.is_whole(window, marks)
+pub proof fn a_run_in_a_row_has_no_gaps(window: Window, marks: [Bool], from: Size, run: Run) {
+  require window.needed == window.size, run.is_whole(window, marks, from)
   claim run.end + 1 - run.start >= window.size and every at in run.start..=run.end { marks[at] }
 
-  marked_up_to(window, marks, run, run.end)
+  marked_up_to(window, marks, from, run, run.end)
 }
 
 // Windows that are met and overlap make one run, so a long drift is reported once.
-pub fn Window.find_runs(self, marks: [Bool]) -> List<Run> {
-  claim every run in result { run.is_whole(self, marks) }
+pub fn Window.find_runs(self, marks: [Bool], from: Size) -> List<Run> {
+  claim every run in result { run.is_whole(self, marks, from) }
   claim every i in 1..result.size { result[i - 1].end < result[i].start }
-  claim every at in 0..marks.size {
+  claim every at in from..marks.size {
     if @is_met_at(marks, at) {
       any run in result { run.includes_window(self, at) }
     }
   }
 
-  positions = @met_positions(marks)
+  positions = @met_positions(marks, from)
   var runs = List<Run>()
   for done, at in positions {
-    invariant every run in runs { run.is_real(self, marks) }
+    invariant every run in runs { run.is_real(self, marks, from) }
     invariant every run in runs { done > 0 and run.end <= positions[done - 1] }
     invariant done == 0 or runs.last()?.end == positions[done - 1]
     invariant every i in 1..runs.size { runs[i - 1].end < runs[i].start }
-    invariant every run in runs { not @carries_on_at(marks, run.raised) }
+    invariant every run in runs { not @carries_on_at(marks, from, run.raised) }
     invariant every run in runs {
       every i in 0..done {
         if positions[i] > run.raised {
           if positions[i] <= run.end {
-            @carries_on_at(marks, positions[i])
+            @carries_on_at(marks, from, positions[i])
           } else {
             @start_for(positions[i]) > run.end
           }
@@ -102,9 +104,9 @@ pub fn Window.find_runs(self, marks: [Bool]) -> List<Run> {
   runs
 }
 
-fn Window.met_positions(self, marks: [Bool]) -> List<Size> {
-  claim every at in result { @is_met_at(marks, at) }
-  claim every at in 0..marks.size {
+fn Window.met_positions(self, marks: [Bool], from: Size) -> List<Size> {
+  claim every at in result { at >= from and @is_met_at(marks, at) }
+  claim every at in from..marks.size {
     if @is_met_at(marks, at) { result.has(at) }
   }
 
@@ -118,7 +120,7 @@ fn Window.met_positions(self, marks: [Bool]) -> List<Size> {
 
     if mark { count += 1 }
     if at >= @size and marks[at - @size] { count -= 1 }
-    if mark and count >= @needed { positions.push(at) }
+    if mark and count >= @needed and at >= from { positions.push(at) }
   }
 
   positions

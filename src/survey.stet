@@ -143,7 +143,7 @@ pub proof fn check_gives_the_same_reasons(
   chosen: [Rule],
 ) {
   claim if standing(frozen, cavity, series, criteria) returns ours {
-    if monitor.judge(frozen, cavity, series, chosen) returns theirs {
+    if monitor.judge(frozen, cavity, series, chosen, frozen.stretch.last) returns theirs {
       (ours.verdict is :no_baseline) == (theirs.verdict is :no_baseline)
         and (ours.verdict is :no_later_readings) == (theirs.verdict is :no_later_readings)
     }

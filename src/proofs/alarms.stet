@@ -20,10 +20,16 @@ proof fn marked_steps_make_a_trend(
   }
 }
 
-proof fn runs_are_trends(rule: Rule, baseline: Baseline, series: [Reading], found: [Run]) {
+proof fn runs_are_trends(
+  rule: Rule,
+  baseline: Baseline,
+  series: [Reading],
+  from: Size,
+  found: [Run],
+) {
   spec marks = marks_of(rule, baseline, series)
 
-  require every run in found { run.is_whole(window_of(rule), marks) }
+  require every run in found { run.is_whole(window_of(rule), marks, from) }
 
   claim if rule is :trend(length, direction) {
     every run in found {
@@ -39,7 +45,7 @@ proof fn runs_are_trends(rule: Rule, baseline: Baseline, series: [Reading], foun
         and run.end + 2 - run.start >= length
         and is_trend(series[run.start - 1..run.end + 1], direction)
     } by {
-      runs.a_run_in_a_row_has_no_gaps(window_of(rule), marks, run)
+      runs.a_run_in_a_row_has_no_gaps(window_of(rule), marks, from, run)
       prove marks[run.start]
       marked_steps_make_a_trend(length, direction, baseline, series, run.start - 1, run.end)
     }

@@ -1,8 +1,8 @@
 // The induction behind `a_run_in_a_row_has_no_gaps`.
 part of runs
 
-proof fn marked_up_to(window: Window, marks: [Bool], run: Run, at: Int) {
-  require window.needed == window.size, run.is_whole(window, marks)
+proof fn marked_up_to(window: Window, marks: [Bool], from: Size, run: Run, at: Int) {
+  require window.needed == window.size, run.is_whole(window, marks, from)
   require run.raised <= at <= run.end, window.is_met_at(marks, at)
   claim every i in run.start..=at { marks[i] }
   decreases at
@@ -14,6 +14,6 @@ proof fn marked_up_to(window: Window, marks: [Bool], run: Run, at: Int) {
       every i in run.start..=earlier { marks[i] }
     }
   } by {
-    marked_up_to(window, marks, run, earlier)
+    marked_up_to(window, marks, from, run, earlier)
   }
 }
