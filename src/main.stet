@@ -41,6 +41,8 @@ data CheckOptions {
   // a run rule, such as '8 same-side', '7 above', '2 of 3 beyond 2' or '6 rising'. With none,
   // the Western Electric rules apply. The control limits are always checked
   patterns: List<Text>,
+  // the first shot to judge. Earlier readings raise no alarm, but a pattern may begin in them
+  since: Shot?,
 }
 
 data ToleranceOptions {
@@ -65,7 +67,7 @@ fn is_in_order(lower: Number?, upper: Number?) -> Bool {
 
 Command is cli.Cli
 ToleranceOptions is cli.Cli { lower as "--lower LIMIT", upper as "--upper LIMIT" }
-CheckOptions is cli.Cli { patterns as "-r --rule RULE" }
+CheckOptions is cli.Cli { patterns as "-r --rule RULE", since as "--since SHOT" }
 
 FreezeOptions is cli.Cli {
   first as "--from SHOT", last as "--to SHOT", out as "-o --out BASELINE"
@@ -224,26 +226,52 @@ fn show(frozen: Mold) -> Status {
   baseline_status(frozen)
 }
 
+// The last shot that `check` doesn't judge.
+fn last_seen(stretch: Stretch, since: Shot?) -> Shot {
+  claim fails == (since is some(first) and first <= stretch.last)
+  claim if succeeds { result >= stretch.last }
+  claim if succeeds {
+    every shot: Shot {
+      (shot > result) == if since is some(first) { shot >= first } else { shot > stretch.last }
+    }
+  }
+
+  first = since else return stretch.last
+  if first <= stretch.last {
+    fail Problem {
+      message: "--since has to be after shot {stretch.last}, where the baseline's stretch ends",
+    }
+  }
+
+  first - 1
+}
+
 fn check(frozen: Mold, files: Files, options: CheckOptions) -> Status {
-  // The exit code is that of these readings' verdicts, under the user's rules.
+  // The exit code is that of these readings' verdicts, under the user's rules and from their shot
+  // on.
   claim if succeeds {
     last rules.rule_set(patterns) returned chosen
       and patterns == options.patterns
       and last load_readings(source) returned measured
       and source == files
-      and result == drift_status(monitor.check(frozen, measured, chosen, frozen.stretch.last))
+      and last last_seen(stretch, since) returned seen
+      and stretch == frozen.stretch
+      and since == options.since
+      and result == drift_status(monitor.check(frozen, measured, chosen, seen))
   }
 
   // Whatever the rules are, a mold isn't passed with a cavity unmeasured or a reading out of
   // limits.
   claim if succeeds and result.exit_code == 0 {
     last load_readings returned measured
-      and monitor.all_within_limits(frozen, measured, frozen.stretch.last)
+      and last last_seen returned seen
+      and monitor.all_within_limits(frozen, measured, seen)
   }
 
   chosen = rules.rule_set(options.patterns) catch e { fail Problem { message: "{e}" } }
-  findings = monitor.check(frozen, load_readings(files), chosen, frozen.stretch.last)
-  print(report.drift(frozen, findings))
+  seen = last_seen(frozen.stretch, options.since)
+  findings = monitor.check(frozen, load_readings(files), chosen, seen)
+  print(report.drift(frozen, findings, options.since))
   drift_status(findings)
 }
 

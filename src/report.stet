@@ -10,7 +10,7 @@ import ./line { Line }
 import ./mold { Cavity, Mold }
 import ./monitor { Finding, Findings }
 import ./number { Number }
-import ./readings { Reading }
+import ./readings { Reading, Shot }
 import ./survey { Criteria, Recent, Standing, Standings }
 
 // Statistics are printed with this many more decimal places than the baseline's readings have.
@@ -95,8 +95,9 @@ fn number_table(rows: [List<Text>]) -> Text {
 }
 
 // Every alarm, and then a line for each cavity, which comes last so that it stays on the screen.
-pub fn drift(frozen: Mold, findings: Findings) -> Text {
-  var text = "{heading(frozen)}. Only later shots are judged.\n\n"
+pub fn drift(frozen: Mold, findings: Findings, since: Shot?) -> Text {
+  judged = since.map(first => "shots from {first} on") else "later shots"
+  var text = "{heading(frozen)}. Only {judged} are judged.\n\n"
   var rows: List<List<Text>> = [["cavity", "earlier", "later", "verdict"]]
   for name, finding in findings {
     if finding.verdict is :out_of_control(raised) {
@@ -105,7 +106,8 @@ pub fn drift(frozen: Mold, findings: Findings) -> Text {
       text.add("\n")
     }
 
-    rows.push([name, "{finding.earlier}", "{finding.later}", verdict_words(frozen, name, finding)])
+    verdict = verdict_words(frozen, name, finding, since)
+    rows.push([name, "{finding.earlier}", "{finding.later}", verdict])
   }
 
   text + unicode.format_table(rows, [:left, :right, :right])
@@ -131,10 +133,11 @@ fn reading_lines(listed: [Reading]) -> Text {
   text
 }
 
-fn verdict_words(frozen: Mold, name: Str, finding: Finding) -> Text {
+fn verdict_words(frozen: Mold, name: Str, finding: Finding, since: Shot?) -> Text {
   match finding.verdict {
     :in_control => "in control"
     :out_of_control(raised) => "OUT OF CONTROL: {raised.size.with_noun("alarm", "alarms")}, starting at shot {raised[0].shot}"
+    :no_later_readings if since is some(first) => "NOT JUDGED: no readings from shot {first} on"
     :no_later_readings => no_later_readings_words(frozen)
     :no_baseline => no_baseline_words(frozen, name)
   }
