@@ -246,9 +246,17 @@ fn last_seen(stretch: Stretch, since: Shot?) -> Shot {
   first - 1
 }
 
+// `check`'s findings depend on `--since` only through `last_seen`, so they're the same too.
+pub proof fn the_first_later_shot_changes_nothing(stretch: Stretch, first: Shot) {
+  require first == stretch.last + 1
+  claim last_seen(stretch, first) returns given
+    and last_seen(stretch, none) returns plain
+    and given == plain
+}
+
 fn check(frozen: Mold, files: Files, options: CheckOptions) -> Status {
-  // The exit code is that of these readings' verdicts, under the user's rules and from their shot
-  // on.
+  // The report and the exit code are those of these readings' verdicts, under the user's rules and
+  // from their shot on.
   claim if succeeds {
     last rules.rule_set(patterns) returned chosen
       and patterns == options.patterns
@@ -257,6 +265,8 @@ fn check(frozen: Mold, files: Files, options: CheckOptions) -> Status {
       and last last_seen(stretch, since) returned seen
       and stretch == frozen.stretch
       and since == options.since
+      and last print(text) returned _
+      and text == report.drift(frozen, monitor.check(frozen, measured, chosen, seen), options.since)
       and result == drift_status(monitor.check(frozen, measured, chosen, seen))
   }
 

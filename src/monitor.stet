@@ -61,6 +61,31 @@ proof fn one_stray_reading_is_a_pattern(
     or every reading in series { reading.shot <= seen or is_inside(baseline, reading) }
 }
 
+// Yesterday's check had the first `count` readings, and today's has them all and starts after
+// those. Between them they find a pattern just when one check of everything would.
+pub proof fn no_pattern_falls_between_two_checks(
+  chosen: [Rule],
+  baseline: Baseline,
+  series: [Reading],
+  count: Size,
+  seen_yesterday: Shot,
+  seen_today: Shot,
+) {
+  require count <= series.size, seen_yesterday <= seen_today
+  require every at, reading in series { (at < count) == (reading.shot <= seen_today) }
+  claim has_pattern(chosen, baseline, series, seen_yesterday)
+    == (has_pattern(chosen, baseline, series[..count], seen_yesterday)
+      or has_pattern(chosen, baseline, series, seen_today))
+
+  prove every rule in chosen {
+    every at in 0..count {
+      completes(rule, baseline, series[..count], at) == completes(rule, baseline, series, at)
+    }
+  } by {
+    alarms.later_readings_change_no_pattern(rule, baseline, series, count, at)
+  }
+}
+
 // Covers the baseline's cavities, and then any that only the readings have. `seen` is the last shot
 // that's old news.
 pub fn check(frozen: Mold, measured: Measured, chosen: [Rule], seen: Shot) -> Findings {
