@@ -22,6 +22,13 @@ test "$code" = 1
 test "$(grep -c 'in control$' out)" = 31
 grep -q '^17 .* OUT OF CONTROL: 670 alarms, starting at shot 15001$' out
 
+# Its three long runs are still going at shot 15501, and 333 readings from there on are out of limits.
+code=0
+"$PROGRAM" check base.json readings.csv --since 15501 > since || code=$?
+test "$code" = 1
+test "$(grep -c ' 15500  *500  in control$' since)" = 31
+grep -q '^17  *15500  *500  OUT OF CONTROL: 336 alarms, starting at shot 15501$' since
+
 # The same cavity has drifted, whether its window is short or has all of its later readings.
 code=0
 "$PROGRAM" status base.json readings.csv --upper 25.434 > latest || code=$?
