@@ -78,6 +78,37 @@ so are `2 of 3 beyond 2`, `4 of 5 beyond 1` and `8 same-side`.
 | `10 of 11 same-side`, `2 of 3 beyond 2` | either kind, met by so many of the latest readings |
 | `6 rising`, `6 falling`, `6 trending` | 6 in a row, each higher than the last, or each lower |
 
+## Only what's new
+
+Give `check` all the files as usual, and with `--since` the first shot that you haven't looked at yet.
+It has to be after the baseline's stretch. Cavity 2's alarm at shot 29 is now old news:
+
+```
+$ out/drift check caps.json examples/caps.csv --rule '7 same-side' --rule '6 trending' --since 31
+Baseline: shots 1 to 25. Only shots from 31 on are judged.
+
+ALARM cavity 3, shot 32: 7 in a row above the mean (25.39016)
+  shot 26: 25.398, shot 27: 25.395, shot 28: 25.399, shot 29: 25.399, shot 30: 25.402
+  shot 31: 25.403, shot 32: 25.401, shot 33: 25.399, shot 34: 25.402, shot 35: 25.410
+  shot 36: 25.407, shot 37: 25.409, shot 38: 25.401, shot 39: 25.413, shot 40: 25.408
+ALARM cavity 3, shot 39: 1 reading above mean + 3 sd (25.41037)
+  shot 39: 25.413
+
+cavity  earlier  later  verdict
+1            30     10  in control
+2            30     10  in control
+3            30     10  OUT OF CONTROL: 2 alarms, starting at shot 32
+4            30     10  in control
+```
+
+- Readings before that shot are counted under `earlier`, and raise no alarm. A cavity with none from
+  that shot on is `NOT JUDGED`.
+- **Old readings still count toward a pattern that a new one completes,** and are listed behind its
+  alarm, as shots 26 to 30 are above. Otherwise a run that's split between two mornings would be seen
+  on neither.
+- So a run that you've already seen is reported again if new readings keep it going. Its alarm then
+  gives the first shot from `--since` on that completes the pattern.
+
 ## Status
 
 `status` says which cavity has drifted, how far, and whether it's making scrap.
@@ -151,6 +182,12 @@ Proved:
 - **Verdicts.** A cavity is in control just when it has a baseline and later readings, and they
   complete no pattern. Whatever the rules, `check` reports that all is well only if every cavity is
   in control, and so has no later reading beyond a control limit.
+- **`--since`.** With it, those two hold with "later" meaning from that shot on, and for the patterns
+  that such a reading completes, wherever after the stretch they began. No alarm is raised before that
+  shot, and a cavity with no reading from it on is never in control. A shot is refused just when it
+  isn't after the stretch, and the first one after it changes no alarm, count or exit code. If
+  yesterday's check had all of a cavity's readings before that shot, then it and today's find a
+  pattern between them just when one check of everything would.
 - **Rounding.** A limit that's rounded for printing gives the same verdict as the true one, for any
   reading with no more places than it has. The table's means and deviations are rounded to the
   nearest. In an alarm, the mean is rounded as a limit.
@@ -195,6 +232,8 @@ a drift or scrap:
   line break, which gets a warning on standard error.
 - A shot counter that was reset. A reading is only later if its shot number is past the stretch.
 - A pattern that starts in a file which this run of `check` wasn't given.
+- A reading before `--since` that you haven't in fact seen, as when its file came in late.
 
-Five million readings take about 12 seconds and 500 MB to check, or 650 MB from 5,000 files.
-`status` takes about 3 seconds on them for any window, and 750 MB if it lists them all as scrap.
+Five million readings take about 12 seconds and 500 MB to check, with or without `--since`, or 650 MB
+from 5,000 files. `status` takes about 3 seconds on them for any window, and 750 MB if it lists them
+all as scrap.
