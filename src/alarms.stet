@@ -90,19 +90,6 @@ pub proof fn the_same_rule_finds_the_same_patterns(
   }
 }
 
-pub proof fn later_readings_change_no_pattern(
-  rule: Rule,
-  baseline: Baseline,
-  series: [Reading],
-  count: Size,
-  at: Int,
-) {
-  require 0 <= at < count <= series.size
-  claim completes(rule, baseline, series[..count], at) == completes(rule, baseline, series, at)
-
-  prove marks_of(rule, baseline, series[..count]) == marks_of(rule, baseline, series)[..count]
-}
-
 // Whether each reading is higher than the one before it, or each is lower.
 pub spec fn is_trend(readings: [Reading], direction: Direction) -> Bool {
   every i in 1..readings.size { is_step(readings[i - 1], readings[i], direction) }

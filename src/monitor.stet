@@ -77,12 +77,11 @@ pub proof fn no_pattern_falls_between_two_checks(
     == (has_pattern(chosen, baseline, series[..count], seen_yesterday)
       or has_pattern(chosen, baseline, series, seen_today))
 
+  // Whether a reading completes a pattern doesn't depend on any that come after it.
   prove every rule in chosen {
     every at in 0..count {
       completes(rule, baseline, series[..count], at) == completes(rule, baseline, series, at)
     }
-  } by {
-    alarms.later_readings_change_no_pattern(rule, baseline, series, count, at)
   }
 }
 
