@@ -182,12 +182,12 @@ Proved:
 - **Verdicts.** A cavity is in control just when it has a baseline and later readings, and they
   complete no pattern. Whatever the rules, `check` reports that all is well only if every cavity is
   in control, and so has no later reading beyond a control limit.
-- **`--since`.** With it, those two hold with "later" meaning from that shot on, and for the patterns
-  that such a reading completes, wherever after the stretch they began. No alarm is raised before that
-  shot, and a cavity with no reading from it on is never in control. A shot is refused just when it
-  isn't after the stretch, and the first one after it changes no alarm, count or exit code. If
-  yesterday's check had all of a cavity's readings before that shot, then it and today's find a
-  pattern between them just when one check of everything would.
+- **`--since`.** What's said of alarms and verdicts holds for the readings from that shot on, and for
+  the patterns that they complete, wherever after the stretch those began. No alarm is raised before
+  that shot, and a cavity with no reading from it on is never in control. A shot is refused just when
+  it isn't after the stretch, and the first one after it changes no alarm, count or exit code. If
+  yesterday's check had all of a cavity's readings before that shot, then under the same rules it and
+  today's find a pattern between them just when one check of everything would.
 - **Rounding.** A limit that's rounded for printing gives the same verdict as the true one, for any
   reading with no more places than it has. The table's means and deviations are rounded to the
   nearest. In an alarm, the mean is rounded as a limit.
