@@ -1,0 +1,50 @@
+# Reviews
+
+## 2027-01-06, at 4b28f07
+
+One small bug. No wrong alarm, verdict or number was found, and no panic or lost data.
+
+### What was tried
+- 2,000 generated molds against an independent exact model, through `freeze`, `check` (with and
+  without `--since`), `status` and `capability`. They had ties, negative values, mixed places, missing
+  shots, random rules, and rows shuffled among files. All agreed.
+- The edges of `--since` and of rules, odd CSV and cavity names, links, pipes, the same file twice, a
+  full output device, and eight freezes to one name at once.
+- A baseline cut at every byte, or with any one byte dropped or changed. Each was refused as damaged,
+  or showed just what it had before.
+- Five million readings, 100,000 cavities, 20,000 files, a 1.2 GB file, and a baseline with 1,000
+  places. The slowest took 17 s and 1.5 GB: five million readings, a third of them out of limits.
+
+### Bug: a blank row above the header refuses a good file
+- **Input:** `(echo ',,'; cat examples/caps.csv) | drift freeze - --from 1 --to 25 -o caps.json`.
+  That's how a spreadsheet saves an empty first row. A first line of spaces does the same.
+- **Right answer:** the baselines of examples/caps.csv, and exit code 0. NOTES.md says "A blank row is
+  skipped". The same rows are skipped below the header, and a wholly empty line is skipped above it.
+- **What it did:** `drift: -: the header has no column called shot`, and exit code 2. `check` and
+  `status` refuse the file too.
+
+### Gaps for the owner to decide
+Each was seen, and ends with exit code 0. caps.json is frozen from shots 1 to 25 of examples/caps.csv.
+Cavity A is frozen from 9.9, 10.0 and 10.1 at shots 1 to 3, so its limits are 9.7 and 10.3.
+
+1. **A cavity that's no longer measured still passes.** Drop cavities 2 and 3 from caps.csv after shot
+   27, and `check` calls both `in control`, on 2 readings to the others' 15. `status` calls a cavity
+   `steady` on shots 31-40 while the others are at 5016-5025.
+2. **A file that comes in late raises nothing.** With `4,A,99` and `5,A,10`, `--since 5` says
+   `in control`, whether or not shot 4 was ever looked at.
+3. **A reset shot counter hides readings.** A new `1,A,99` is `earlier` in `check`, and isn't scrap in
+   `status --upper 11`, though shot 1 was frozen as 9.9.
+4. **A file that's cut between two lines gets no warning.** The first 113 lines of caps.csv give four
+   cavities `in control`.
+5. **A pattern is missed if it began in a file that wasn't given, or in the stretch.** `4,A,10.25` and
+   `5,A,10.25` raise `2 of 3 beyond 2` with `--since 5`, but the second alone doesn't. Eleven readings
+   in a row above the mean, of which five end the stretch, don't raise `8 same-side`.
+6. **A baseline with no checksum can be changed.** Take A's out and make its variance `98/1800`, and
+   10.5 is `in control`, with just the warning that there's no checksum.
+7. **A bad index doesn't change the exit code.** `capability caps.json --upper 25.39` gives every
+   cavity a negative Cpk.
+8. **An option that's given twice silently takes its last value,** which neither README.md nor NOTES.md
+   says. So `--since 4 --since 5` hides `4,A,99`. The first line does show which was used.
+
+On NOTES.md's open question: counting old readings toward a new pattern seems right, since leaving
+them out would open gap 5 every morning.
