@@ -156,48 +156,48 @@ freeze the same readings again under a new name.
 
 Proved:
 
-- **Readings.** Every row that the CSV library gives after the header is read once, by the header's
+- **Readings.** Once a file is split into rows, each one after the header is read once, by the header's
   columns. Unless it's blank, its reading goes to the cavity that it names and to no other, with the
-  exact value of its digits. A cavity's readings are in shot order, and no shot has two. If a file
-  is accepted, no cell that the library gives holds a line break, even in the header or a blank row.
+  exact value of its digits. A cavity's readings are in shot order, and no shot has two. A file with a
+  line break inside a cell is never accepted.
 - **Several files.** Each is read once, in the order given. If they're accepted, each cavity gets its
-  own readings from all of them, each once, in shot order. So it gets the same series however they're
-  split among the files, and that series is all that its baseline and its alarms are made from.
+  own readings from all of them, each once, in shot order. So how the readings are split among the
+  files changes no cavity's baseline or alarms.
 - **Ties.** A reading is beyond a limit just when its exact distance from the mean is strictly more
   than the limit's. No reading on a limit or on the mean is blamed for passing it.
 - **Baselines.** Each cavity's mean and variance are exactly those of its own readings in the
   stretch, each counted once, and it has none just when those are too few or all equal. Adding later
   readings changes no cavity's baseline.
 - **The baseline file.** `freeze` saves the baselines of the readings and the stretch that it was
-  given, and the only way that the program writes a file is by creating a new one. A file is only
-  loaded if each baseline's count and places give its denominators, which holds of every baseline
-  that `freeze` makes. Each of those has a checksum that matches it, and a file's checksum, if it has
-  one, is checked against the loaded values on every load.
+  given, and the program only ever writes a file by creating a new one. Once a file's JSON is read,
+  it's accepted just when it matches its checksum, if it has one, and each cavity's count and places
+  fit its baseline. What `freeze` makes always passes both checks.
 - **Rules.** A pattern gives just the rules that its words ask for. Those are all checked, once each,
   along with the control limits and nothing else. `beyond 3.0` is the same rule as `beyond 3`.
-- **Alarms.** Every completed pattern has an alarm, with its cavity and its rule. Each alarm is about
-  one whole run, which no other alarm of that rule repeats. It gives the shot that first completed
-  the pattern, and lists just the readings of that run that count, in order. A trend's alarm starts
-  with the reading that the trend started from, and `6 rising` takes six readings.
+- **Alarms.** Every pattern in the readings after the stretch has an alarm, with its cavity and its
+  rule. Each alarm is about one whole run, which no other alarm of that rule repeats. It gives the shot
+  that first completed the pattern, and lists just the readings of that run that count, in order. A
+  trend's alarm starts with the reading that the trend started from, and `6 rising` takes six readings.
 - **Verdicts.** A cavity is in control just when it has a baseline and later readings, and they
   complete no pattern. Whatever the rules, `check` reports that all is well only if every cavity is
   in control, and so has no later reading beyond a control limit.
-- **`--since`.** What's said of alarms and verdicts holds for the readings from that shot on, and for
-  the patterns that they complete, wherever after the stretch those began. No alarm is raised before
-  that shot, and a cavity with no reading from it on is never in control. A shot is refused just when
-  it isn't after the stretch, and the first one after it changes no alarm, count or exit code. If
-  yesterday's check had all of a cavity's readings before that shot, then under the same rules it and
-  today's find a pattern between them just when one check of everything would.
+- **`--since`.** Alarms and verdicts go by the patterns that are completed from that shot on, even if
+  they began before it. An alarm lists older readings only as far back as its first such pattern
+  reaches. No alarm is raised before that shot, and a cavity with no reading from it on is never in
+  control. A shot is refused just when it isn't after the stretch, and the first one after it changes
+  no alarm, count or exit code.
+- **Two checks.** Say yesterday's check had all of a cavity's readings up to some shot, and today's has
+  those and the new ones, with the same rules and `--since` the next shot. Then at least one of the two
+  finds the cavity out of control just when a single check of both days would.
 - **Rounding.** A limit that's rounded for printing gives the same verdict as the true one, for any
-  reading with no more places than it has. The table's means and deviations are rounded to the
-  nearest. In an alarm, the mean is rounded as a limit.
+  reading with no more places than it has.
 - **Capability.** Cp, Cpl and Cpu are the exact values rounded down to three places, and Cpk is the
   lesser side. There's no index for a tolerance limit that wasn't given.
 - **Drift.** `status` judges a cavity just when it has a baseline and a full window, and by the exact
   mean of its own last readings after the stretch. It has drifted, up or down, just when that mean's
-  move is strictly more than its threshold. Where `check` has no baseline or no later readings to go
-  by, neither has `status`. A drift is `with the mold` just as described above, and so never when
-  the mold stayed still or went the other way.
+  move is strictly more than its threshold. It agrees with `check`, without `--since`, on which
+  cavities have no baseline or no later readings. Given the mold's move, a drift is `with the mold`
+  just as described above, and so never when the mold stayed still or went the other way.
 - **Scrap.** A cavity's scrap is just its own later readings that are out of tolerance, in shot
   order, whether it's judged or not. `status` reports that all is well just when every cavity is
   judged and steady, and has no scrap.
@@ -208,13 +208,17 @@ Proved:
 The proofs stop at the text that comes in and goes out. These are only tested:
 
 - Reading the options, passing them to the right command, and exiting with its code.
-- Splitting a file into a header, rows and cells, with a row for each line, and that well-formed
-  files of readings are never refused.
+- Reading each file whole, and passing it on to be checked.
+- Splitting a file into a header, rows and cells, with a row for each line, and accepting well-formed
+  files of readings. One kind is known to be refused: a row of empty cells or spaces above the header.
 - The order of several files' cavities, and which file and line a refusal names.
 - Writing and reading the baseline's JSON, including crashes and two runs at once. Only the text of
   its fractions is proved to read back.
 - That a change to a baseline changes its checksum, and a change to its layout doesn't.
-- All that's printed, including the warnings, and which numbers go in which row and column.
+- All that's printed, including the warnings, the words of each verdict, and which numbers go in which
+  row and column.
+- That the tables' means, moves and deviations are rounded to the nearest, and an alarm's mean as a
+  limit. Each way of rounding is proved, but not which one a printed number gets.
 - The sorting of cavities' moves. So the order of the status table is only tested, and so is that the
   mold's move is the middle one.
 - That the default rules are Western Electric's.
@@ -231,7 +235,8 @@ a drift or scrap:
 - A file of readings that's cut short between two lines. A cut anywhere else leaves it with no last
   line break, which gets a warning on standard error.
 - A shot counter that was reset. A reading is only later if its shot number is past the stretch.
-- A pattern that starts in a file which this run of `check` wasn't given.
+- A pattern that starts in the baseline's stretch, or in a file which this run of `check` wasn't given.
+- A cavity whose readings stop before the others'. It's judged on the later ones that it has.
 - A reading before `--since` that you haven't in fact seen, as when its file came in late.
 
 Five million readings take about 12 seconds and 500 MB to check, with or without `--since`, or 650 MB
