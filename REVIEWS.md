@@ -48,3 +48,47 @@ Cavity A is frozen from 9.9, 10.0 and 10.1 at shots 1 to 3, so its limits are 9.
 
 On NOTES.md's open question: counting old readings toward a new pattern seems right, since leaving
 them out would open gap 5 every morning.
+
+## 2027-01-06, a second review, at 6024888
+
+No new bug. The one above is still there.
+
+### What was tried
+- 129,805 cavity names, with control characters, JSON's own punctuation and every character below
+  U+20000 but the line breaks. Each was saved and read back exactly, and got its alarm and its drift.
+- Baselines frozen by older builds (2e80923 and b22fc95), which show the same numbers today. So do
+  ones saved again with a byte-order mark or `\u` escapes. Repeated keys, or two in one file, are refused.
+- 60 freezes killed while saving. None left a baseline, and the next freeze worked and cleared up.
+- Readings replaced while `check` ran. By a rename, all 150 runs kept their alarm. Rewritten in place,
+  a half-written file can pass with no warning, which is gap 4.
+- The largest 64-bit number as a shot, a rule's length and `--latest`; negative tolerance limits; and
+  the order of ties among 3,000 cavities and 40,000 alarms.
+- Odd file names, closed and non-blocking streams, a limit on file size, 5,000 warnings to a slow
+  reader, two CSV files joined into one, and the program piped into itself.
+- A million readings with a float's 17 digits, under long rules and windows: 10 s at most. The release
+  build printed the same as `stet build`'s for `check` and `status`.
+- A baseline with one reading of 1,000 places slows `check` of 200,000 ordinary readings from 0.5 s to
+  29 s. No gauge gives such a reading, so it isn't counted as a bug.
+
+### More gaps for the owner to decide
+Each was seen, and gets no warning. caps.json and cavity A are as above.
+
+9. **One mistyped reading in the stretch spoils a baseline.** In caps.csv, make `10,3,25.401` into
+   `10,3,26.401`. `freeze` exits with 0, though that reading is beyond the limit that it prints,
+   26.03723. Cavity 3's deviation is 30 times too large, so `status --latest 10` calls it `steady` and
+   exits with 0, and `check` reports a run below the mean for a cavity that drifted up.
+10. **Giving one rule turns off the three default ones,** as README.md implies, and the report doesn't
+    say which rules it used. `check caps.json examples/caps.csv --since 40` raises four alarms. Add
+    `--rule '6 trending'`, and every cavity is `in control`, with exit code 0.
+11. **Half a mold can pass for the whole of it.** Freeze four cavities like A, and give two of them 10.2
+    and the other two 10, at shots 4 and 5. `status --latest 2` says that the first two
+    `DRIFTED up with the mold`, and that the whole mold moved 0.100, which no cavity did. That follows
+    README.md, but points at the machine when two cavities may be at fault.
+12. **A stuck gauge is `in control`.** 100 readings in a row of 25.401, which is cavity 1's mean, raise
+    nothing, and no kind of rule could ask for an alarm on them.
+13. **A block of zero bytes, as a power cut can leave, can swallow rows.** Take the header
+    `time,shot,cavity,value`, and rows like `2027-01-06T08:00:00,1000,A,10.0` up to shot 1399, with 99.0
+    at shot 1200. Zero the file's second 4,096 bytes. They're read as part of one ignored `time` cell, so
+    128 rows vanish, and A is `in control`, with exit code 0.
+14. **A decimal comma can pass in a row that leaves off its last cell.** Under `shot,cavity,value,note`,
+    `4,A,10,9` is 10 with the note 9, and is `in control`, where 10.9 would raise an alarm.
