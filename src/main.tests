@@ -97,6 +97,55 @@ test "whatever fails, a baseline is saved whole or not at all" with scenarios {
   with_tool(() => check_all_or_nothing(freeze_good, reads: ["show base"]))
 }
 
+// A cavity's rows for shots 1 to `count`, which have the usual value but for the odd ones.
+fn stretch_rows(cavity: Str, count: Int, usual: Str, odd: [(Int, Str)]) -> Text {
+  var rows = ""
+  for shot in reverse 1..=count {
+    rows.add("{shot},{cavity},{odd.first_where(each => each.0 == shot)?.1 else usual}\n")
+  }
+
+  rows
+}
+
+fn stray_warning(cavity: Str, share: Str, farthest: Str) -> Text {
+  "drift: warning: cavity {cavity} has {share} readings beyond its own limits, "
+    + "the farthest at shot {farthest}\n"
+}
+
+test "freeze warns of a reading beyond its own limits, and not of one on a limit" with scenarios {
+  with_tool(() => {
+    write_rows("typo.csv", stretch_rows("A", 27, "10.0", [(3, "7.0"), (10, "14.0"), (20, "9.0")]))
+    stdout = """
+      Baseline: shots 1 to 27
+
+      cavity  readings    mean     sd  lower limit  upper limit
+      A             27  10.000  1.000        7.000       13.000
+
+      """
+    expect run_command("freeze typo.csv --from 1 --to 27 -o typo.json")
+      == CommandResult { stdout, stderr: stray_warning("A", "1 of 27", "10: 14.0") }
+    expect run_command("show typo.json") == CommandResult { stdout }
+  })
+}
+
+test "freeze names the earlier of two strays as far out, and none outside the stretch"
+    with scenarios {
+  with_tool(() => {
+    rows = stretch_rows("B", 33, "20.0", [(5, "16.0"), (12, "24.0")])
+    write_rows("tie.csv", "34,B,99.0\n{rows}0,B,1.0\n")
+    expect run_command("freeze tie.csv --from 1 --to 33 -o tie.json") == CommandResult {
+      stdout: """
+        Baseline: shots 1 to 33
+
+        cavity  readings    mean     sd  lower limit  upper limit
+        B             33  20.000  1.000       17.000       23.000
+
+        """,
+      stderr: stray_warning("B", "2 of 33", "5: 16.0"),
+    }
+  })
+}
+
 test "bad input is refused, with the reason" with scenarios {
   with_tool(() => {
     expect run_command("show nothing") == refusal("nothing: no such file or folder")
