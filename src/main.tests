@@ -146,6 +146,51 @@ test "freeze names the earlier of two strays as far out, and none outside the st
   })
 }
 
+type StretchShot = Int where 0 <= it <= 41
+type Typos = List<(StretchShot, Small)> where it.size <= 4
+
+// It's measured from shot `first` to 41, and reads 0 but for its typos.
+data TypedCavity { first: StretchShot, typos: Typos }
+type TypedCavities = List<TypedCavity> where 1 <= it.size <= 4
+
+fn TypedCavity.value(self, shot: Int) -> Int { @typos.first_where(it => it.0 == shot)?.1 else 0 }
+
+fn TypedCavity.typed(self, shot: Int) -> Text { "{@value(shot)}.{"0".repeat(1 + shot % 3)}" }
+
+// The warning that it should get for shots 1 to 40, worked out in whole numbers.
+fn TypedCavity.model_warning(self, name: Str) -> Text {
+  shots = List.filled_by(40, at => at + 1).filter(shot => shot >= @first)
+  count = shots.size
+  total = shots.sum(shot => @value(shot))
+  squares = shots.map(shot => (@value(shot) * count - total).pow(2))
+  beyond = squares.filter(square => square * (count - 1) > 9 * squares.sum())
+  largest = beyond.max() else return ""
+  shot = shots[squares.find(largest) else panic("it's one of the squares")]
+  stray_warning(name, "{beyond.size} of {count}", "{shot}: {@typed(shot)}")
+}
+
+test "freeze warns of just the cavities with a frozen reading beyond their limits" (
+  cavities: TypedCavities,
+) with scenarios {
+  var rows = "", stderr = ""
+  for at, cavity in cavities {
+    name = "{9 - at}"
+    for shot in reverse cavity.first..=41 { rows.add("{shot},{name},{cavity.typed(shot)}\n") }
+    stderr.add(cavity.model_warning(name))
+  }
+
+  with_tool(() => {
+    write_rows("all.csv", rows)
+    result = run_command("freeze all.csv --from 1 --to 40 --min-readings 3 -o base")
+    if read_file("base") is none {
+      expect stderr.is_empty()
+      expect result.stderr == "drift: no cavity has a usable baseline, so nothing was saved\n"
+    } else {
+      expect result == CommandResult { ..run_command("show base"), stderr }
+    }
+  })
+}
+
 test "bad input is refused, with the reason" with scenarios {
   with_tool(() => {
     expect run_command("show nothing") == refusal("nothing: no such file or folder")
