@@ -30,6 +30,7 @@
 17. A cavity with no reading from the `--since` shot on is never reported as being in control.
 18. If `--since` is the first shot after the stretch, the alarms, the counts and the exit code are just
     those of `check` without it.
+19. A `freeze` that saves warns of a cavity just when one of its frozen readings is beyond its limits.
 
 ## Other rules
 - Columns are found by name, in any case and order, and others are ignored, whatever they're called.
@@ -55,6 +56,8 @@
 - The stretch includes both of its ends, and can't end after the last shot in the readings.
 - `freeze` refuses a file name that's taken. It saves nothing if no cavity is usable, and otherwise
   saves them all, with the reason for each one that isn't.
+- `freeze` warns of readings beyond their limits before it prints its table, so it does even if the table
+  can't be printed. No other command repeats the warning.
 - A baseline file is refused as damaged unless each cavity's count and places give the denominators
   of its mean and variance, and its count agrees with whether it's too short. So its fractions can't
   be reduced by hand. There's no limit on the places that real readings may have.

@@ -66,6 +66,24 @@ them as one, so a run is found across a shift change. One of them may be `-`, fo
 `out/drift show caps.json` prints the first table again. The exit code is 0 if all is well, 1 for an
 alarm, 2 for an error, and 3 if there's no alarm but some cavity couldn't be judged.
 
+## A bad reading in the stretch
+
+One mistyped reading can make a cavity's deviation so large that its drift goes unseen. So once `freeze`
+has saved, it warns on standard error of each usable cavity that has readings in the stretch beyond its
+own control limits. With `10,3,25.401` typed as `10,3,26.401`:
+
+```
+drift: warning: cavity 3 has 1 of 25 readings beyond its own limits, the farthest at shot 10: 26.401
+```
+
+- It names the reading that's farthest from the mean, or the earliest on a tie.
+- **Good production does this by chance too,** so the warning changes nothing: the reading stays in the
+  baseline, and the saved file, the table and the exit code are as they'd be without the warning.
+- If the reading is wrong, correct or delete its row, and freeze again under a new name.
+- **A short stretch, or several bad readings, can escape the warning,** since bad readings widen the
+  limits that they're judged by. A cavity with 10 readings or fewer never gets one, and nor does one
+  with the same bad value in 3 of its 25.
+
 ## Rules
 
 The control limits, three deviations either side of the mean, are always checked. With no `--rule`,

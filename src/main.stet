@@ -12,6 +12,7 @@ import ./number { Number }
 import ./readings { Measured, Shot }
 import ./report
 import ./rules
+import ./strays
 import ./survey { Criteria, Standings }
 
 // No command changes or removes a file, so a baseline stays as it was frozen.
@@ -206,6 +207,16 @@ fn freeze(files: Files, options: FreezeOptions) -> Status {
 
   claim if succeeds { io.save_new returned _ }
 
+  // Strays are warned of once it has saved and never otherwise, even if the table can't be printed.
+  claim after io.save_new returned _ { warn_of_strays called }
+  claim warn_of_strays.calls.size <= 1
+  claim before warn_of_strays(warned, searched) {
+    io.save_new returned _
+      and last mold.freeze(used, _, _) returned frozen
+      and identical(warned, frozen)
+      and identical(searched, used)
+  }
+
   measured = load_readings(files)
   stretch = Stretch { first: options.first, last: options.last }
   frozen = mold.freeze(measured, stretch, options.min_readings) catch e {
@@ -218,7 +229,19 @@ fn freeze(files: Files, options: FreezeOptions) -> Status {
   }
 
   save_baselines(options.out, frozen)
+  warn_of_strays(frozen, measured)
   show(frozen)
+}
+
+fn warn_of_strays(frozen: Mold, measured: Measured) {
+  // Each cavity that has strays gets one warning, in the table's order, and no other gets any.
+  spec due = frozen.cavities.keys().filter_map(name => strays.find(frozen, measured, name))
+  claim warn.calls.size == due.size
+  claim before warn(message) { message == report.stray_warning(due[warn.calls.size]) }
+
+  for found in frozen.cavities.keys().filter_map(name => strays.find(frozen, measured, name)) {
+    warn(report.stray_warning(found))
+  }
 }
 
 fn show(frozen: Mold) -> Status {

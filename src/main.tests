@@ -146,6 +146,30 @@ test "freeze names the earlier of two strays as far out, and none outside the st
   })
 }
 
+test "a stray is judged exactly, and printed whole as an alarm would print it" with scenarios {
+  with_tool(() => {
+    // With 13 at shot 2, both odd readings would be exactly on a limit.
+    barely = "13.{"0".repeat(1500)}1"
+    write_rows("typo.csv", stretch_rows("A\u{1b}E", 19, "10", [(1, "7"), (2, "+0{barely}")]))
+    expect run_command("freeze typo.csv --from 1 --to 19 --min-readings 3 -o base").stderr
+      == stray_warning("A\u{fffd}E", "1 of 19", "2: {barely}")
+  })
+}
+
+test "there's no warning of strays in a baseline that's too short, or isn't saved" with scenarios {
+  with_tool(() => {
+    write_rows(
+      "typo.csv",
+      stretch_rows("A", 19, "1", [(2, "9")]) + stretch_rows("B", 20, "1", [(3, "9")]),
+    )
+    command = "freeze typo.csv --from 1 --to 20 -o base"
+    result = run_command(command)
+    expect result.exit_code == 3 and result.stderr == stray_warning("B", "1 of 20", "3: 9")
+    expect run_command(command)
+      == refusal("base already exists, and a baseline never replaces a file")
+  })
+}
+
 type StretchShot = Int where 0 <= it <= 41
 type Typos = List<(StretchShot, Small)> where it.size <= 4
 

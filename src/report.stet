@@ -11,6 +11,7 @@ import ./mold { Cavity, Mold }
 import ./monitor { Finding, Findings }
 import ./number { Number }
 import ./readings { Reading, Shot }
+import ./strays { Strays }
 import ./survey { Criteria, Recent, Standing, Standings }
 
 // Statistics are printed with this many more decimal places than the baseline's readings have.
@@ -43,6 +44,11 @@ fn statistics(frozen: Mold, cavity: Cavity) -> List<Text> {
       "{control_limit(:above).rounded(baseline, places)}",
     ]
   })
+}
+
+pub fn stray_warning(found: Strays) -> Text {
+  "cavity {printf.replace_control_chars(found.cavity)} has {found.count} of {found.total} "
+    + "readings beyond its own limits, the farthest at {reading_words(found.farthest)}"
 }
 
 pub fn capabilities(frozen: Mold, tolerance: Tolerance) -> Text {
@@ -127,11 +133,13 @@ fn alarm_lines(cavity: Cavity, alarm: Alarm) -> Text {
 fn reading_lines(listed: [Reading]) -> Text {
   var text = ""
   for group in listed.chunks(readings_per_line) {
-    text.add("  {group.map(reading => "shot {reading.shot}: {reading.value}").join(", ")}\n")
+    text.add("  {group.map(reading => reading_words(reading)).join(", ")}\n")
   }
 
   text
 }
+
+fn reading_words(reading: Reading) -> Text { "shot {reading.shot}: {reading.value}" }
 
 fn verdict_words(frozen: Mold, name: Str, finding: Finding, since: Shot?) -> Text {
   match finding.verdict {
