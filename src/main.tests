@@ -268,6 +268,24 @@ test "ditto marks can't swallow the readings between them" with scenarios {
   })
 }
 
+test "zero bytes can't swallow the readings that they replace" with scenarios {
+  with_tool(() => {
+    write_file(
+      "cut.csv",
+      "time,shot,cavity,value\n08:00,4,A,10.0\n08:{"\u{0}".repeat(15)}02,6,A,10.1\n",
+    )
+    _ = run_command(freeze_good)
+    expect run_command(
+      each(
+        "check base good.csv cut.csv",
+        "status base good.csv cut.csv",
+        "freeze good.csv cut.csv --from 1 --to 6 --min-readings 3 -o new",
+      )
+    ) == refusal("cut.csv: line 3: there's a zero byte, so the file may be damaged")
+    expect read_file("new") is none
+  })
+}
+
 test "every command refuses a baseline with more places than its mean has" with scenarios {
   with_tool(() => {
     _ = run_command(freeze_good)
