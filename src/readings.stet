@@ -145,6 +145,9 @@ pub fn parse(text: Str) -> Measured {
     every csv.Reader.next(reader) returned has_row { not has_row or is_one_line(reader.row) }
   }
 
+  // It has no zero bytes, which a power cut can leave in place of any number of lines.
+  claim if succeeds { not text.bytes.has(0) }
+
   // `csv.named_reader` would refuse a repeated name even among the columns that are ignored.
   var rows = csv.reader(text, ',')
   names: List<Text> = if next_row(edit rows) {

@@ -199,6 +199,32 @@ test "every line is one reading or is blank, or else the first that isn't is nam
   expect (measured.get("A") else Series.empty()).readings.map(each => each.shot) == shots
 }
 
+test "a file is refused wherever it's zeroed, with the line where that starts" (
+  block: (u8, u8),
+  others: List<(u8, FewCells)>,
+) {
+  lines: List<Text> = [
+    "",
+    "time,shot,cavity,value,note",
+    "08:00,1,A,1.5,",
+    "",
+    ",,",
+    `08:01,2,A,9,"ok, 2"""`,
+    "08:02,3,B,2,x",
+    "",
+  ]
+  var damaged = lines.join(each("\n", "\r\n")).into_bytes()
+  for (place, length) in [(block.0, Int(block.1) + 1)] + others.map(it => (it.0, Int(it.1))) {
+    start = Int(place) % damaged.size
+    for at in start..min(start + length, damaged.size) { damaged[at] = 0 }
+  }
+
+  text = damaged.utf8() else panic("it's all ASCII")
+  index = text.lines().find_where(line => line.bytes.has(0)) else panic("a block was zeroed")
+  outcome = "{summary(text)}" catch e { "{e}" }
+  expect outcome == "line {index + 1}: there's a zero byte, so the file may be damaged"
+}
+
 fn combined(files: [Str]) -> Measured {
   combine(files.map(rows => parse("shot,cavity,value\n{rows}")))
 }
