@@ -42,6 +42,8 @@
   lines is refused too. The message gives the line where that cell starts.
 - The file has to be UTF-8, with commas between cells, a point in decimals, and LF or CR LF after a
   line.
+- A file of readings with a zero byte anywhere is refused. The message gives the first one's line,
+  whatever else is wrong with the file, unless it isn't UTF-8.
 - A shot is a whole number from 0, and gives the order of production. Rows may come in any order.
 - One bad row refuses the whole file. So does a blank value, an exponent such as 1e-3, or a second
   reading for the same cavity and shot.

@@ -5,7 +5,8 @@ standard deviation and control limits from a stretch of good production, applies
 readings, says how far each cavity has moved, and reports capability. It never uses floating point.
 
 Build it with `stet release -o out/drift`. Readings are CSV files with the columns `shot`, `cavity`
-and `value`. A value is a plain decimal of any length.
+and `value`. A value is a plain decimal of any length. A file with a zero byte in it, as a power cut
+can leave, is refused.
 
 ```
 $ out/drift freeze examples/caps.csv --from 1 --to 25 -o caps.json

@@ -18,6 +18,7 @@ pub type Series { pub readonly readings: List<Reading> }
 pub type Measured = Map<Text, Series>
 
 pub type InputError =
+  | zero_byte(line: Size)
   | missing_column(name: Text)
   | repeated_column(name: Text)
   | line_break(line: Size)
@@ -28,6 +29,7 @@ pub type InputError =
 pub InputError is Shown {
   fn text(self) -> Text {
     match self {
+      :zero_byte(line) => "line {line}: there's a zero byte, so the file may be damaged"
       :missing_column(name) => "the header has no column called {name}"
       :repeated_column(name) => "the header has more than one column called {name}"
       :line_break(line) => "line {line}: a quote opens a cell that holds a line break"
@@ -147,6 +149,10 @@ pub fn parse(text: Str) -> Measured {
 
   // It has no zero bytes, which a power cut can leave in place of any number of lines.
   claim if succeeds { not text.bytes.has(0) }
+
+  if text.bytes.find(0) is some(at) {
+    fail InputError.zero_byte(1 + text.bytes[..at].count(byte => byte == '\n'))
+  }
 
   // `csv.named_reader` would refuse a repeated name even among the columns that are ignored.
   var rows = csv.reader(text, ',')
