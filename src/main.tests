@@ -782,6 +782,23 @@ test "--since drops the alarms before its shot, and keeps one at it" with scenar
   })
 }
 
+test "check says which rules it used, as they were typed" with scenarios {
+  with_monday(() => {
+    options = "--since 9 --rule '6 trending' --rule ' 3  above 1.50' --rule '6 trending'"
+    expect run_command("check b.json mon.csv {options}") == CommandResult {
+      stdout: """
+        Baseline: shots 1 to 3. Only shots from 9 on are judged.
+        Rules: control limits, 6 trending, 3 above 1.50, 6 trending
+
+        cavity  earlier  later  verdict
+        A             5      1  in control
+        B             5      1  in control
+
+        """,
+    }
+  })
+}
+
 test "--since needn't be a shot that was measured" with scenarios {
   with_monday(() => {
     write_rows("tue.csv", "11,A,10.5\n11,B,20.0\n12,A,10.2\n12,B,19.5\n13,A,10.4\n13,B,20.5\n")
