@@ -799,6 +799,48 @@ test "check says which rules it used, as they were typed" with scenarios {
   })
 }
 
+// Patterns, some of which are one rule in two spellings, or the control limits again.
+table Spelling | words: Str {
+  run          | "2 above"
+  same_run     | "+02 of 2 above 0.0"
+  zone         | "2 of 3 beyond 1.50"
+  trend        | "3 trending"
+  limits       | "1 beyond 3"
+}
+
+table Gap    | text: Str {
+  space      | " "
+  spaces     | "   "
+  tab        | "\t"
+  line_break | "\r\n"
+}
+
+type TypedRules = List<(Spelling, Gap)> where it.size <= 4
+
+test "every report names its rules, and asking for those gives the same report" (
+  typed: TypedRules,
+  shots: Shots,
+) with scenarios {
+  var rows = "", options = ""
+  for at, (_, a, b) in shots { rows.add("{4 + at},A,{6 + a}\n{4 + at},B,{16 + b}\n") }
+  for (spelling, gap) in typed {
+    options.add(" -r '{" {spelling.words} ".replace(" ", gap.text)}'")
+  }
+
+  named: List<Str> = if typed.is_empty() {
+    ["2 of 3 beyond 2", "4 of 5 beyond 1", "8 same-side"]
+  } else {
+    typed.map(rule => rule.0.words)
+  }
+
+  with_monday(() => {
+    write_rows("all.csv", rows)
+    result = run_command("check b.json all.csv{options}")
+    expect result.stdout.lines()[1] == "Rules: control limits, {named.join(", ")}"
+    expect run_command("check b.json all.csv -r '{named.join("' -r '")}'") == result
+  })
+}
+
 test "--since needn't be a shot that was measured" with scenarios {
   with_monday(() => {
     write_rows("tue.csv", "11,A,10.5\n11,B,20.0\n12,A,10.2\n12,B,19.5\n13,A,10.4\n13,B,20.5\n")
