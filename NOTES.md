@@ -75,7 +75,8 @@
 - `check` remembers nothing between runs, so a pattern is only found within the files of one run.
 - "In a row" counts a cavity's readings, so a shot that wasn't measured doesn't end a run.
 - "2 of 3" is raised by a reading that counts, as soon as there are two, even with no third yet.
-- A rule that's given twice is printed with its first spelling, and the control limits come first.
+- A rule that's given twice is listed twice in the `Rules:` line, but checked once. Its alarms have its
+  first spelling, and the control limits come first.
 - Overlapping matches of one rule make one alarm, which gives the shot that first completed it. With
   `--since`, only matches that are completed from that shot on make up an alarm. So it gives the first
   of those, and lists older readings only as far back as that match reaches.

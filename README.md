@@ -20,6 +20,7 @@ cavity  readings      mean       sd  lower limit  upper limit
 
 $ out/drift check caps.json examples/caps.csv --rule '7 same-side' --rule '6 trending'
 Baseline: shots 1 to 25. Only later shots are judged.
+Rules: control limits, 7 same-side, 6 trending
 
 ALARM cavity 2, shot 29: 1 reading above mean + 3 sd (25.43219)
   shot 29: 25.438
@@ -88,7 +89,8 @@ drift: warning: cavity 3 has 1 of 25 readings beyond its own limits, the farthes
 ## Rules
 
 The control limits, three deviations either side of the mean, are always checked. With no `--rule`,
-so are `2 of 3 beyond 2`, `4 of 5 beyond 1` and `8 same-side`.
+so are `2 of 3 beyond 2`, `4 of 5 beyond 1` and `8 same-side`. **Giving any `--rule` replaces those
+three.** The second line of each report names the rules that it used, with yours as you typed them.
 
 | Rule | Raises an alarm for |
 |-|-|
@@ -105,6 +107,7 @@ It has to be after the baseline's stretch. Cavity 2's alarm at shot 29 is now ol
 ```
 $ out/drift check caps.json examples/caps.csv --rule '7 same-side' --rule '6 trending' --since 31
 Baseline: shots 1 to 25. Only shots from 31 on are judged.
+Rules: control limits, 7 same-side, 6 trending
 
 ALARM cavity 3, shot 32: 7 in a row above the mean (25.39016)
   shot 26: 25.398, shot 27: 25.395, shot 28: 25.399, shot 29: 25.399, shot 30: 25.402

@@ -289,7 +289,8 @@ fn check(frozen: Mold, files: Files, options: CheckOptions) -> Status {
       and stretch == frozen.stretch
       and since == options.since
       and last print(text) returned _
-      and text == report.drift(frozen, monitor.check(frozen, measured, chosen, seen), options.since)
+      and text
+        == report.drift(frozen, monitor.check(frozen, measured, chosen, seen), patterns, since)
       and result == drift_status(monitor.check(frozen, measured, chosen, seen))
   }
 
@@ -304,7 +305,7 @@ fn check(frozen: Mold, files: Files, options: CheckOptions) -> Status {
   chosen = rules.rule_set(options.patterns) catch e { fail Problem { message: "{e}" } }
   seen = last_seen(frozen.stretch, options.since)
   findings = monitor.check(frozen, load_readings(files), chosen, seen)
-  print(report.drift(frozen, findings, options.since))
+  print(report.drift(frozen, findings, options.patterns, options.since))
   drift_status(findings)
 }
 

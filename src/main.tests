@@ -350,6 +350,7 @@ test "readings on the limits are in control" with scenarios {
     expect check_rows("4,A,10.3\n5,A,9.7\n4,B,26.19\n5,B,15.81\n") == CommandResult {
       stdout: """
         Baseline: shots 1 to 3. Only later shots are judged.
+        Rules: control limits, 2 of 3 beyond 2, 4 of 5 beyond 1, 8 same-side
 
         cavity  earlier  later  verdict
         A             0      2  in control
@@ -419,6 +420,7 @@ test "each cavity's alarms are printed with its own limit and readings" with sce
       exit_code: 1,
       stdout: """
         Baseline: shots 1 to 3. Only later shots are judged.
+        Rules: control limits, 2 of 3 beyond 2, 4 of 5 beyond 1, 8 same-side
 
         ALARM cavity A, shot 4: 1 reading above mean + 3 sd (10.300)
           shot 4: 10.4
@@ -446,6 +448,7 @@ test "an alarm names the cavity, the rule and the readings" with scenarios {
       exit_code: 1,
       stdout: """
         Baseline: shots 1 to 3. Only later shots are judged.
+        Rules: control limits, 5 above, 3 rising
 
         ALARM cavity B, shot 6: 3 in a row rising
           shot 4: 21.5, shot 5: 22, shot 6: 23
@@ -471,6 +474,7 @@ test "a cavity that can't be judged says why, and only an alarm outranks it" wit
       exit_code: 3,
       stdout: """
         Baseline: shots 1 to 3. Only later shots are judged.
+        Rules: control limits, 2 of 3 beyond 2, 4 of 5 beyond 1, 8 same-side
 
         cavity  earlier  later  verdict
         A             0      1  in control
@@ -500,7 +504,11 @@ test "a rule that's spelled two ways raises each alarm once" with scenarios {
     rows = "4,A,10.2\n5,A,10.4\n"
     once = check_rows(rows, "-r '2 above 1.5'")
     expect once.stdout.contains("OUT OF CONTROL: 2 alarms")
-    expect check_rows(rows, "-r '2 above 1.5' -r '{each("1 beyond 3.0", "2 above 1.50")}'") == once
+    again = each("1 beyond 3.0", "2 above 1.50")
+    expect check_rows(rows, "-r '2 above 1.5' -r '{again}'") == CommandResult {
+      ..once,
+      stdout: once.stdout.replace("limits, 2 above 1.5\n", "limits, 2 above 1.5, {again}\n"),
+    }
   })
 }
 
@@ -573,6 +581,7 @@ test "a run is found across a shift change" with scenarios {
       exit_code: 1,
       stdout: """
         Baseline: shots 1 to 3. Only later shots are judged.
+        Rules: control limits, 7 same-side
 
         ALARM cavity A, shot 10: 7 in a row above the mean (10.000)
           shot 4: 10.1, shot 5: 10.4, shot 6: 10.2, shot 7: 10.3, shot 8: 10.5
@@ -740,6 +749,7 @@ test "--since drops the alarms before its shot, and keeps one at it" with scenar
       exit_code: 1,
       stdout: """
         Baseline: shots 1 to 3. Only later shots are judged.
+        Rules: control limits, 2 of 3 beyond 2, 4 of 5 beyond 1, 8 same-side
 
         ALARM cavity A, shot 5: 1 reading above mean + 3 sd (13.000)
           shot 5: 14.0
@@ -758,6 +768,7 @@ test "--since drops the alarms before its shot, and keeps one at it" with scenar
       exit_code: 1,
       stdout: """
         Baseline: shots 1 to 3. Only shots from 5 on are judged.
+        Rules: control limits, 2 of 3 beyond 2, 4 of 5 beyond 1, 8 same-side
 
         ALARM cavity A, shot 5: 1 reading above mean + 3 sd (13.000)
           shot 5: 14.0
@@ -772,6 +783,7 @@ test "--since drops the alarms before its shot, and keeps one at it" with scenar
     expect run_command("check b.json good.csv mon.csv --since 6") == CommandResult {
       stdout: """
         Baseline: shots 1 to 3. Only shots from 6 on are judged.
+        Rules: control limits, 2 of 3 beyond 2, 4 of 5 beyond 1, 8 same-side
 
         cavity  earlier  later  verdict
         A             5      4  in control
@@ -848,6 +860,7 @@ test "--since needn't be a shot that was measured" with scenarios {
       exit_code: 1,
       stdout: """
         Baseline: shots 1 to 3. Only shots from 10 on are judged.
+        Rules: control limits, 3 above
 
         ALARM cavity A, shot 13: 3 in a row above the mean (10.000)
           shot 11: 10.5, shot 12: 10.2, shot 13: 10.4
@@ -868,6 +881,7 @@ test "a cavity with no readings from --since on isn't judged" with scenarios {
       exit_code: 3,
       stdout: """
         Baseline: shots 1 to 3. Only shots from 14 on are judged.
+        Rules: control limits, 2 of 3 beyond 2, 4 of 5 beyond 1, 8 same-side
 
         cavity  earlier  later  verdict
         A             6      2  in control
@@ -894,6 +908,7 @@ test "a run that's split between two mornings is reported on the second" with sc
         exit_code: 1,
         stdout: """
           Baseline: shots 1 to 3. Only shots from 12 on are judged.
+          Rules: control limits, 3 above
 
           ALARM cavity A, shot 12: 3 in a row above the mean (10.000)
             shot 10: 10.5, shot 11: 10.2, shot 12: 10.4

@@ -11,6 +11,7 @@ import ./mold { Cavity, Mold }
 import ./monitor { Finding, Findings }
 import ./number { Number }
 import ./readings { Reading, Shot }
+import ./rules
 import ./strays { Strays }
 import ./survey { Criteria, Recent, Standing, Standings }
 
@@ -101,9 +102,9 @@ fn number_table(rows: [List<Text>]) -> Text {
 }
 
 // Every alarm, and then a line for each cavity, which comes last so that it stays on the screen.
-pub fn drift(frozen: Mold, findings: Findings, since: Shot?) -> Text {
+pub fn drift(frozen: Mold, findings: Findings, patterns: [Text], since: Shot?) -> Text {
   judged = since.map(first => "shots from {first} on") else "later shots"
-  var text = "{heading(frozen)}. Only {judged} are judged.\n\n"
+  var text = "{heading(frozen)}. Only {judged} are judged.\n{rules_line(patterns)}\n\n"
   var rows: List<List<Text>> = [["cavity", "earlier", "later", "verdict"]]
   for name, finding in findings {
     if finding.verdict is :out_of_control(raised) {
@@ -117,6 +118,11 @@ pub fn drift(frozen: Mold, findings: Findings, since: Shot?) -> Text {
   }
 
   text + unicode.format_table(rows, [:left, :right, :right])
+}
+
+fn rules_line(patterns: [Text]) -> Text {
+  typed = rules.in_force(patterns).map(pattern => pattern.words().list().join(" "))
+  "Rules: control limits, {typed.join(", ")}"
 }
 
 fn alarm_lines(cavity: Cavity, alarm: Alarm) -> Text {

@@ -51,6 +51,11 @@ pub BadPattern is Shown {
 // The Western Electric rules, apart from the control limits.
 const default_patterns: List<Text> = ["2 of 3 beyond 2", "4 of 5 beyond 1", "8 same-side"]
 
+// The user's patterns replace the default ones.
+pub fn in_force(patterns: [Text]) -> [Text] {
+  if patterns.is_empty() { default_patterns[..] } else { patterns }
+}
+
 pub fn control_rule(side: Side) -> Rule {
   claim result is :beyond(window, limit) and window.size == 1 and limit == control_limit(side)
 
@@ -125,7 +130,7 @@ pub fn rule_set(patterns: [Text]) -> List<Rule> {
   }
 
   var chosen: List<Rule> = [control_rule(:above), control_rule(:below)]
-  for pattern in if patterns.is_empty() { default_patterns[..] } else { patterns } {
+  for pattern in in_force(patterns) {
     for rule in parse(pattern) else fail BadPattern { pattern } { add_rule(edit chosen, rule) }
   }
 
