@@ -1047,6 +1047,57 @@ test "status tells a cavity that moved with the mold from one that moved on its 
   })
 }
 
+fn status_of_four(a: Str, b: Str, c: Str, d: Str) -> CommandResult {
+  var rows = ""
+  for (name, value) in [("A", a), ("B", b), ("C", c), ("D", d)] {
+    rows.add(stretch_rows(name, 5, value, [(1, "9.0"), (2, "10.0"), (3, "11.0")]))
+  }
+
+  write_rows("all.csv", rows)
+  _ = run_command("freeze all.csv --from 1 --to 3 --min-readings 3 -o b.json")
+  run_command("status b.json all.csv --latest 2")
+}
+
+test "half of a mold doesn't pass for the whole of it" with scenarios {
+  with_tool(() => {
+    expect status_of_four("12.0", "12.0", "10.0", "10.0") == CommandResult {
+      exit_code: 1,
+      stdout: """
+        Baseline: shots 1 to 3
+
+        Latest 2 readings, threshold 1 sd. Whole mold moved: 0.000
+
+        cavity  shots    mean  moved  in sd  Cpk  out  verdict
+        A         4-5  12.000  2.000   2.00    -    -  DRIFTED up on its own
+        B         4-5  12.000  2.000   2.00    -    -  DRIFTED up on its own
+        C         4-5  10.000  0.000   0.00    -    -  steady
+        D         4-5  10.000  0.000   0.00    -    -  steady
+
+        """,
+    }
+  })
+}
+
+test "a mold of four has moved as far as three of its cavities have" with scenarios {
+  with_tool(() => {
+    expect status_of_four("6.8", "7.5", "8.0", "10.5") == CommandResult {
+      exit_code: 1,
+      stdout: """
+        Baseline: shots 1 to 3
+
+        Latest 2 readings, threshold 1 sd. Whole mold moved: -2.000
+
+        cavity  shots    mean   moved  in sd  Cpk  out  verdict
+        A         4-5   6.800  -3.200  -3.20    -    -  DRIFTED down on its own
+        B         4-5   7.500  -2.500  -2.50    -    -  DRIFTED down with the mold
+        C         4-5   8.000  -2.000  -2.00    -    -  DRIFTED down with the mold
+        D         4-5  10.500   0.500   0.50    -    -  steady
+
+        """,
+    }
+  })
+}
+
 test "status lists all later scrap, even of a cavity that isn't judged" with scenarios {
   with_four_cavities(() => {
     write_rows(
