@@ -124,6 +124,16 @@ pub fn ascending(amounts: [Fraction]) -> List<Fraction> {
   sorted
 }
 
+// Whether it's zero, or else more than half of the amounts go at least that far, the same way.
+pub spec fn has_majority(amount: Fraction, amounts: [Fraction]) -> Bool {
+  reach = amount.ratio()
+  if reach.top > 0 {
+    2 * amounts.count(each => not reach.exceeds(each.ratio())) > amounts.size
+  } else {
+    reach.top == 0 or 2 * amounts.count(each => not each.ratio().exceeds(reach)) > amounts.size
+  }
+}
+
 pub fn median(amounts: [Fraction]) -> Fraction {
   spec order = ascending(amounts)
   spec half = amounts.size / 2
