@@ -31,6 +31,8 @@
 18. If `--since` is the first shot after the stretch, the alarms, the counts and the exit code are just
     those of `check` without it.
 19. A `freeze` that saves warns of a cavity just when one of its frozen readings is beyond its limits.
+20. Unless the mold's move is zero, more than half of the judged cavities moved at least that far, the
+    same way.
 
 ## Other rules
 - Columns are found by name, in any case and order, and others are ignored, whatever they're called.
@@ -91,7 +93,7 @@
 - `--latest` is a whole number from 2, which has to fit in 64 bits as a shot does. `--beyond` is a plain
   decimal above 0, and is printed with the places that it was given.
 - A window counts a cavity's own readings, so it reaches back over shots that weren't measured, and
-  two cavities' windows can cover different shots. The mold's move is still the median of them all.
+  two cavities' windows can cover different shots. The mold's move still comes from them all.
 - A cavity that `check` wouldn't judge gets `check`'s reason, even if it also has too few readings.
 - In `status`, cavities whose moves are the same size in deviations keep `check`'s order, and so do the
   unjudged ones and the `OUT OF TOLERANCE` blocks.

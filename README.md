@@ -53,7 +53,7 @@ Baseline: shots 1 to 25. Tolerance: at least 25.36, at most 25.435
 OUT OF TOLERANCE cavity 2
   shot 29: 25.438
 
-Latest 10 readings, threshold 1 sd. Whole mold moved: 0.00325
+Latest 10 readings, threshold 1 sd. Whole mold moved: 0.00240
 
 cavity  shots      mean     moved  in sd    Cpk  out  verdict
 3       31-40  25.40530   0.01514   2.25  2.110    0  DRIFTED up on its own
@@ -142,9 +142,11 @@ cavity 2 is steady, though `check` finds it out of control.
   `NOT JUDGED`. Its move is the window's mean minus its frozen mean.
 - It's `DRIFTED` if its move is larger than its threshold, which is 1 of its frozen deviations
   (`--beyond`). One that's exactly on it is `steady`. The largest move in deviations comes first.
-- The whole mold's move is the median of the judged cavities' moves, and takes three of them. A cavity
-  drifted `with the mold` if the gap between the two moves is at most its threshold, and at most half
-  its own move. Otherwise it drifted `on its own`.
+- The whole mold's move is the median of the judged cavities' moves, and takes three of them. For an
+  even count, it's whichever of the middle two is nearer zero, or zero if they go opposite ways. So
+  unless it's zero, more than half of them moved at least that far, the same way.
+- A cavity drifted `with the mold` if the gap between its move and the mold's is at most its threshold,
+  and at most half its own move. Otherwise it drifted `on its own`.
 - With `--lower` or `--upper`, every later reading that's out of tolerance is listed, and counted under
   `out`, even if it's before the window or its cavity isn't judged. `Cpk` is the window's own, where
   `capability` gives the baseline's.

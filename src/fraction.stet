@@ -7,8 +7,6 @@ pub data Fraction { numerator: Integer, denominator: Integer } where denominator
 // A fraction as claims see it, with the arithmetic that's taught in school.
 pub spec data Ratio { top: Int, bottom: Int }
 
-pub spec fn Ratio.plus(self, other: Ratio) -> Ratio { @minus(other.negated()) }
-
 pub spec fn Ratio.minus(self, other: Ratio) -> Ratio {
   Ratio { top: @top * other.bottom - other.top * @bottom, bottom: @bottom * other.bottom }
 }
@@ -44,12 +42,6 @@ pub fn Fraction.neg(self) -> Fraction {
   claim result.ratio() == @ratio().negated()
 
   Fraction { numerator: @numerator.neg(), denominator: @denominator }
-}
-
-pub fn Fraction.add(self, other: Fraction) -> Fraction {
-  claim result.ratio() == @ratio().plus(other.ratio())
-
-  @sub(other.neg())
 }
 
 pub fn Fraction.sub(self, other: Fraction) -> Fraction {

@@ -1009,7 +1009,7 @@ test "status names the one cavity that drifted, across two files" with scenarios
       stdout: """
         Baseline: shots 1 to 3
 
-        Latest 2 readings, threshold 1 sd. Whole mold moved: 0.4000
+        Latest 2 readings, threshold 1 sd. Whole mold moved: 0.0000
 
         cavity  shots    mean    moved  in sd  Cpk  out  verdict
         C         5-6  12.500    2.500   2.50    -    -  DRIFTED up on its own
@@ -1150,7 +1150,7 @@ test "a move that's barely past its threshold has drifted, and looks it" with sc
       stdout: """
         Baseline: shots 1 to 3
 
-        Latest 2 readings, threshold 1 sd. Whole mold moved: 0.5000
+        Latest 2 readings, threshold 1 sd. Whole mold moved: 0.0000
 
         cavity  shots     mean   moved  in sd  Cpk  out  verdict
         B         4-5   11.000   1.000   1.01    -    -  DRIFTED up on its own
@@ -1175,7 +1175,7 @@ test "a steady mold with no scrap exits with 0" with scenarios {
         stdout: """
           Baseline: shots 1 to 3. Tolerance: at most 13
 
-          Latest 3 readings, threshold 1.5 sd. Whole mold moved: 0.7667
+          Latest 3 readings, threshold 1.5 sd. Whole mold moved: 0.0333
 
           cavity  shots     mean   moved  in sd     Cpk  out  verdict
           A         4-6   11.500   1.500   1.50   1.000    0  steady
@@ -1293,7 +1293,7 @@ data ModelCavity { spread: Spread, extra: Small?, zeros: Shift, later: Smalls }
 type ModelCavities = List<ModelCavity> where 1 <= it.size <= 7
 
 // A mean of two, three or four whole numbers is a whole number of twelfths. So the model keeps a
-// mean or a move in 24ths, which the mean of two moves is too, and a variance in 24ths of a 24th.
+// mean or a move in 24ths, and a variance in 24ths of a 24th.
 const unit = 24
 
 fn model_mean(values: [Small]) -> Int { values.sum() * unit / values.size }
@@ -1378,7 +1378,8 @@ test "status matches a plain model" (
   mold_moved: Int? = if moved.size < 3 {
     none
   } else {
-    (moved[(moved.size - 1) / 2] + moved[moved.size / 2]) / 2
+    (a, b) = (moved[(moved.size - 1) / 2], moved[moved.size / 2])
+    if a * b < 0 { 0 } else if a.abs() < b.abs() { a } else { b }
   }
 
   var expected = "Baseline: shots 0 to 3"

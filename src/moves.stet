@@ -134,19 +134,25 @@ pub spec fn has_majority(amount: Fraction, amounts: [Fraction]) -> Bool {
   }
 }
 
+// Of an even count, it's whichever of the middle two is nearer zero, or zero if they go opposite
+// ways. Their mean would let half of the amounts speak for them all.
 pub fn median(amounts: [Fraction]) -> Fraction {
   spec order = ascending(amounts)
   spec half = amounts.size / 2
   require amounts.size > 0
   claim if amounts.size % 2 == 1 {
     result == order[half]
+  } else if order[half - 1].sign() > 0 {
+    result == order[half - 1]
+  } else if order[half].sign() < 0 {
+    result == order[half]
   } else {
-    result.ratio()
-      == order[half - 1].ratio().plus(order[half].ratio()).times(Ratio { top: 1, bottom: 2 })
+    result.sign() == 0
   }
 
   sorted = ascending(amounts)
   middle = sorted.size / 2
   if sorted.size % 2 == 1 { return sorted[middle] }
-  sorted[middle - 1].add(sorted[middle]).mul(Fraction.of(1, 2))
+  (low, high) = (sorted[middle - 1], sorted[middle])
+  if low.sign() > 0 { low } else if high.sign() < 0 { high } else { Fraction.of(0) }
 }

@@ -42,8 +42,15 @@ test "a move is with the mold up to its threshold, and up to half its size" {
   expect move(amount, variance: "4").is_with(number(mold_move).fraction(), number("0.5")) == is_with
 }
 
-test "a median is the middle amount, or the mean of the middle two" {
-  (amounts, middle) = each(("9 -1 0.50", "0.5"), ("9 -1 2 0.5", "1.25"), ("1.0 7 1 1.00", "1"))
+test "a median is the middle amount, or as near zero as the middle two allow" {
+  (amounts, middle) = each(
+    ("9 -1 0.50", "0.5"),
+    ("9 -1 2 0.5", "0.5"),
+    ("-9 1 -2 -0.5", "-0.5"),
+    ("9 -1 2 -0.5", "0"),
+    ("-2 0 -2 0", "0"),
+    ("1.0 7 1 1.00", "1"),
+  )
   found = median(numbers(amounts).map(amount => amount.fraction()))
   expect found.compare(number(middle).fraction()) == 0
 }
