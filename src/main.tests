@@ -254,6 +254,19 @@ test "one bad row refuses the whole file, so nothing is frozen or judged" with s
   })
 }
 
+test "blank rows above the header are skipped, and still count as lines" with scenarios {
+  with_tool(() => {
+    write_file("good.csv", ",,\n   \n\n,,,,\n" + good)
+    expect run_command(freeze_good) == CommandResult { stdout: good_table }
+    write_file("low.csv", ",,\r\n \r\nshot,cavity,value\r\n4,A,10.0\r\n5,A,oops\r\n")
+    expect run_command("{each("check", "status")} base low.csv")
+      == refusal("low.csv: line 5: the value must be a decimal number, such as 12.05")
+    write_file("blank.csv", ",,\n \n")
+    expect run_command("check base blank.csv")
+      == refusal("blank.csv: the header has no column called shot")
+  })
+}
+
 test "ditto marks can't swallow the readings between them" with scenarios {
   with_tool(() => {
     write_file(
