@@ -145,10 +145,35 @@ test "other columns and blank rows change nothing, wherever they are" (
   }
 
   for (width, place) in blanks {
-    rows.insert(1 + Int(place) % rows.size, List<Text>.filled(width, " "))
+    rows.insert(Int(place) % (rows.size + 1), List<Text>.filled(width, " "))
   }
 
   expect summary(rows.map(cells => cells.join(",")).join("\n")) == ["A: 7=1.5", "B: 8=2"]
+}
+
+table BlankCell | text: Str {
+  empty         | ""
+  spaces        | " \t "
+  quoted        | `" "`
+  no_break      | "\u{a0}"
+  zero_width    | "\u{200b}"
+}
+
+type BlankRow = List<BlankCell> where it.size <= 5
+
+test "a blank row of any kind changes only the line numbers after it" (
+  blanks: List<(BlankRow, u8)>,
+  has_byte_order_mark: Bool,
+) {
+  var lines: List<Text> = ["shot,cavity,value", "7,A,1.5", "8,B,2"]
+  for (cells, place) in blanks {
+    lines.insert(Int(place) % (lines.size + 1), cells.map(cell => cell.text).join(","))
+  }
+
+  text = (if has_byte_order_mark { "\u{feff}" } else { "" }) + lines.join(each("\n", "\r\n"))
+  expect summary(text) == ["A: 7=1.5", "B: 8=2"]
+  index = lines.find("8,B,2") else panic("no row was removed")
+  expect parse(text.replace("B,2", "B,two")) fails InputError.bad_value(index + 1)
 }
 
 // What people type in a column of notes. It's whole if it leaves no quote unmatched.
