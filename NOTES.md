@@ -33,11 +33,14 @@
 19. A `freeze` that saves warns of a cavity just when one of its frozen readings is beyond its limits.
 20. Unless the mold's move is zero, more than half of the judged cavities moved at least that far, the
     same way.
+21. Blank rows, wherever they are, never change a baseline, an alarm or a verdict.
 
 ## Other rules
 - Columns are found by name, in any case and order, and others are ignored, whatever they're called.
   A header that names `shot`, `cavity` or `value` twice is refused.
-- A blank row is skipped. Any other has to have as many cells as the header.
+- A blank row is skipped, above or below the header, whatever its number of cells. It still counts as a
+  line in messages. Any other row has to have as many cells as the header.
+- The header is the first row that isn't blank, and a file with none is refused.
 - Spaces around a cell are dropped, including no-break and other Unicode ones. A quoted cell can have
   none outside its quotes, and an unquoted one can't hold a quote, even in an ignored column.
 - No cell may hold a line break (an LF or a CR), in any column or in the header, so a real note of two

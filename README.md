@@ -234,7 +234,7 @@ The proofs stop at the text that comes in and goes out. These are only tested:
 - Reading the options, passing them to the right command, and exiting with its code.
 - Reading each file whole, and passing it on to be checked.
 - Splitting a file into a header, rows and cells, with a row for each line, and accepting well-formed
-  files of readings. One kind is known to be refused: a row of empty cells or spaces above the header.
+  files of readings, with blank rows anywhere in them.
 - The order of several files' cavities, and which file and line a refusal names.
 - Writing and reading the baseline's JSON, including crashes and two runs at once. Only the text of
   its fractions is proved to read back.

@@ -156,14 +156,30 @@ pub fn parse(text: Str) -> Measured {
 
   // `csv.named_reader` would refuse a repeated name even among the columns that are ignored.
   var rows = csv.reader(text, ',')
-  names: List<Text> = if next_row(edit rows) {
-    rows.row.map(name => unicode.trim(name).lower_ascii())
-  } else {
-    []
-  }
-
+  names = read_header(edit rows)
   sort_each(group_by_cavity(rows, names))
 }
+
+// Returns the names in the first row that isn't blank, or no names if there's no such row.
+fn read_header(edit rows: csv.Reader) -> List<Text> {
+  // Only blank rows are passed over, so no reading above the header is lost.
+  claim before csv.Reader.next {
+    every csv.Reader.next(reader) returned _ {
+      every cell in reader.row { cell.is_blank() }
+    }
+  }
+
+  while next_row(edit rows) {
+    if not is_blank_row(rows.row) {
+      return rows.row.map(name => unicode.trim(name).lower_ascii())
+    }
+  }
+
+  []
+}
+
+// A spreadsheet saves a blank row as a row of empty cells.
+fn is_blank_row(cells: [Text]) -> Bool { cells.all(cell => cell.is_blank()) }
 
 // A row has to be one line, or two stray quotes would make one cell of all the rows between them.
 fn next_row(edit rows: csv.Reader) -> Bool {
@@ -327,7 +343,7 @@ fn find_column(names: [Text], name: Str) -> Size {
   names.find_where(each => each == name) else fail InputError.missing_column(name)
 }
 
-// Returns none for a blank row, which a spreadsheet saves as a row of empty cells.
+// Returns none for a blank row.
 fn read_row(cells: [Text], columns: Columns, line: Size) -> Row? {
   claim if succeeds {
     if result is some(row) {
@@ -340,7 +356,7 @@ fn read_row(cells: [Text], columns: Columns, line: Size) -> Row? {
     }
   }
 
-  if cells.all(cell => cell.is_blank()) { return none }
+  if is_blank_row(cells) { return none }
   if cells.size != columns.count { fail csv.ParseError { line, kind: :wrong_cell_count } }
 
   shot = parse_shot(unicode.trim(cells[columns.shot])) else fail InputError.bad_shot(line)
