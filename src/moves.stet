@@ -113,12 +113,28 @@ pub fn Move.in_deviations(self) -> Number {
   rounded
 }
 
+// They do, unless memory runs out, but nothing proves that of multiplying big numbers.
+pub spec fn comparisons_return(amounts: [Fraction]) -> Bool {
+  every a in amounts {
+    every b in amounts { a.compare(b) returns _ }
+  }
+}
+
+pub spec fn is_ascending(amounts: [Fraction]) -> Bool {
+  every later in 0..amounts.size {
+    every earlier in 0..later { not amounts[earlier].ratio().exceeds(amounts[later].ratio()) }
+  }
+}
+
 pub fn ascending(amounts: [Fraction]) -> List<Fraction> {
   claim is_permutation(result, amounts) and result.size == amounts.size
+
+  claim if comparisons_return(amounts) { is_ascending(result) }
 
   // Proving this would take a proof that multiplying big numbers always returns.
   tested claim every at in 1..result.size { not result[at - 1].ratio().exceeds(result[at].ratio()) }
 
+  proof fractions_can_be_sorted(amounts)
   var sorted = amounts.list()
   sorted.sort_with((a, b) => a.compare(b) < 0)
   sorted
@@ -149,6 +165,8 @@ pub fn median(amounts: [Fraction]) -> Fraction {
   } else {
     result.sign() == 0
   }
+
+  claim if comparisons_return(amounts) { has_majority(result, amounts) }
 
   sorted = ascending(amounts)
   middle = sorted.size / 2

@@ -169,6 +169,15 @@ fn read_header(edit rows: csv.Reader) -> List<Text> {
     }
   }
 
+  claim if succeeds {
+    last csv.Reader.next(reader) returned has_row
+      and if has_row {
+        any cell in reader.row { not cell.is_blank() }
+      } else {
+        result.is_empty()
+      }
+  }
+
   while next_row(edit rows) {
     if not is_blank_row(rows.row) {
       return rows.row.map(name => unicode.trim(name).lower_ascii())

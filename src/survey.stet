@@ -163,7 +163,11 @@ pub fn mold_move(standings: Standings) -> Fraction? {
   claim result == if judged.size < 3 { none } else { median(judged) }
 
   // The mold is never said to have moved further than most of its judged cavities have.
-  claim if result is some(amount) { moves.has_majority(amount, judged) }
+  claim if result is some(amount) and moves.comparisons_return(judged) {
+    moves.has_majority(amount, judged)
+  }
+
+  tested claim if result is some(amount) { moves.has_majority(amount, judged) }
 
   amounts = standings.filter_map((_, each) => each.recent()?.move.amount)
   if amounts.size < fewest_for_mold_move { none } else { median(amounts) }
