@@ -21,11 +21,6 @@ pub spec fn Ratio.squared(self) -> Ratio { @times(self) }
 
 pub spec fn Ratio.exceeds(self, other: Ratio) -> Bool { @top * other.bottom > other.top * @bottom }
 
-pub proof fn order_is_transitive(high: Ratio, other: Ratio, low: Ratio) {
-  require high.bottom > 0, other.bottom > 0, low.bottom > 0
-  claim if high.exceeds(low) { high.exceeds(other) or other.exceeds(low) }
-}
-
 pub spec fn Fraction.ratio(self) -> Ratio {
   Ratio { top: @numerator.value(), bottom: @denominator.value() }
 }

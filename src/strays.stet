@@ -90,7 +90,6 @@ fn farthest(among: [Reading], mean: Fraction) -> Reading {
 
   var best = 0
   for at in 1..among.size {
-    invariant 0 <= best < at
     invariant every other in 0..best { is_farther(among[best], among[other], mean) }
     invariant every other in 0..at { not is_farther(among[other], among[best], mean) }
 

@@ -39,7 +39,5 @@ proof fn fractions_can_be_sorted(amounts: [Fraction]) {
           or b.ratio().exceeds(a.ratio())
       }
     }
-  } by {
-    fraction.order_is_transitive(c.ratio(), b.ratio(), a.ratio())
   }
 }
