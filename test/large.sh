@@ -13,6 +13,11 @@ awk 'BEGIN {
 "$PROGRAM" freeze readings.csv --from 1 --to 3000 -o base.json > out
 grep -q '^17  *3000  25.41800  0.00082  *25.41556  *25.42044$' out
 
+# A stretch of all the readings takes in the step, and a third of the readings after it are strays.
+"$PROGRAM" freeze readings.csv --from 1 --to 16000 -o all.json > out 2> err
+echo "drift: warning: cavity 17 has 333 of 16000 readings beyond its own limits," \
+  "the farthest at shot 15002: 25.422" | cmp - err
+
 "$PROGRAM" capability base.json --lower 25.39 --upper 25.45 > out
 grep -q '^17  *3000  12.245  11.429  13.061  11.429$' out
 
