@@ -1,12 +1,5 @@
 # Notes
 
-## Open questions
-- Should a reading before `--since` still count toward a pattern that a new reading completes? The
-  ticket says that old readings raise no alarm, which could mean leaving them out altogether. But then
-  a run of 8, with 5 readings yesterday and 3 today, would be reported on neither morning, against
-  rule 4. So they count, and are listed behind the alarm. For the same reason, a run that was reported
-  yesterday is reported again if today's readings keep it going.
-
 ## Rules that must always hold
 1. A reading exactly on a limit is inside it, and one exactly on the mean is on neither side.
    Rounding never tips a reading across.
@@ -47,6 +40,7 @@
   lines is refused too. The message gives the line where that cell starts.
 - The file has to be UTF-8, with commas between cells, a point in decimals, and LF or CR LF after a
   line.
+- A byte-order mark is only skipped at the very start of a file, so it has to come before any blank rows.
 - A file of readings with a zero byte anywhere is refused. The message gives the first one's line,
   whatever else is wrong with the file, unless it isn't UTF-8.
 - A shot is a whole number from 0, and gives the order of production. Rows may come in any order.

@@ -66,7 +66,8 @@ cavity  shots      mean     moved  in sd    Cpk  out  verdict
 them as one, so a run is found across a shift change. One of them may be `-`, for standard input.
 
 `out/drift show caps.json` prints the first table again. The exit code is 0 if all is well, 1 for an
-alarm, 2 for an error, and 3 if there's no alarm but some cavity couldn't be judged.
+alarm, 2 for an error, and 3 if there's no alarm but some cavity couldn't be judged. A bad capability
+index never changes it, even a negative one.
 
 ## A bad reading in the stretch
 
@@ -252,7 +253,7 @@ The proofs stop at the text that comes in and goes out. These are only tested:
 The path from CSV to alarms is also compared with a plain model on generated readings, and so is all
 that `status` prints. That a usable baseline's variance is positive is checked at run time.
 
-A verdict is only as good as the files that it's given. These aren't noticed, and can hide an alarm,
+A verdict is only as good as the files and options that it's given. These aren't noticed, and can hide an alarm,
 a drift or scrap:
 
 - A changed digit in the numerators or the stretch of a baseline file that has no checksum.
@@ -262,6 +263,12 @@ a drift or scrap:
 - A pattern that starts in the baseline's stretch, or in a file which this run of `check` wasn't given.
 - A cavity whose readings stop before the others'. It's judged on the later ones that it has.
 - A reading before `--since` that you haven't in fact seen, as when its file came in late.
+- A stuck gauge. The same reading over and over can be `in control`, and no rule can ask for an alarm
+  on that.
+- A decimal comma in a row that leaves off its last cell. Under `shot,cavity,value,note`, `4,A,10,9` is
+  read as 10, with the note 9.
+- An option that's given twice, other than `--rule`. It silently takes its last value, so
+  `--since 4 --since 5` doesn't judge shot 4.
 
 Five million readings take about 12 seconds and 500 MB to check, with or without `--since`, or 650 MB
 from 5,000 files. `status` takes about 3 seconds on them for any window, and 750 MB if it lists them

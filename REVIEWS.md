@@ -1,5 +1,8 @@
 # Reviews
 
+Since these reviews, the bug and gaps 9, 10, 11 and 13 have been dealt with. The owner has kept the
+other gaps, and README.md mentions each.
+
 ## 2027-01-06, at 4b28f07
 
 One small bug. No wrong alarm, verdict or number was found, and no panic or lost data.
