@@ -184,7 +184,8 @@ Proved:
 - **Readings.** Once a file is split into rows, each one after the header is read once, by the header's
   columns. Unless it's blank, its reading goes to the cavity that it names and to no other, with the
   exact value of its digits. A cavity's readings are in shot order, and no shot has two. A file with a
-  line break inside a cell is never accepted.
+  line break inside a cell, or a zero byte anywhere, is never accepted. Only blank rows are skipped
+  above the header, and a blank row is never taken for it.
 - **Several files.** Each is read once, in the order given. If they're accepted, each cavity gets its
   own readings from all of them, each once, in shot order. So how the readings are split among the
   files changes no cavity's baseline or alarms.
@@ -197,6 +198,10 @@ Proved:
   given, and the program only ever writes a file by creating a new one. Once a file's JSON is read,
   it's accepted just when it matches its checksum, if it has one, and each cavity's count and places
   fit its baseline. What `freeze` makes always passes both checks.
+- **Readings beyond their own limits.** Once `freeze` has saved, and never otherwise, it warns of just
+  the usable cavities that have a reading in the stretch beyond their exact control limits, once each,
+  in the baseline's order. It counts those readings, and finds the one that's farthest from the mean,
+  or the earliest on a tie.
 - **Rules.** A pattern gives just the rules that its words ask for. Those are all checked, once each,
   along with the control limits and nothing else. `beyond 3.0` is the same rule as `beyond 3`.
 - **Alarms.** Every pattern in the readings after the stretch has an alarm, with its cavity and its
@@ -223,6 +228,10 @@ Proved:
   move is strictly more than its threshold. It agrees with `check`, without `--since`, on which
   cavities have no baseline or no later readings. Given the mold's move, a drift is `with the mold`
   just as described above, and so never when the mold stayed still or went the other way.
+- **The mold's move.** With three or more judged cavities, it's their middle move, as described above.
+  Unless it's zero, more than half of them moved at least that far, the same way. That's about the
+  exact move, before it's rounded for printing. The proof supposes that comparing any two of the moves
+  finishes, which is only tested.
 - **Scrap.** A cavity's scrap is just its own later readings that are out of tolerance, in shot
   order, whether it's judged or not. `status` reports that all is well just when every cavity is
   judged and steady, and has no scrap.
@@ -240,12 +249,11 @@ The proofs stop at the text that comes in and goes out. These are only tested:
 - Writing and reading the baseline's JSON, including crashes and two runs at once. Only the text of
   its fractions is proved to read back.
 - That a change to a baseline changes its checksum, and a change to its layout doesn't.
-- All that's printed, including the warnings, the words of each verdict, and which numbers go in which
-  row and column.
+- All that's printed, including the `Rules:` line, the words of each warning and verdict, and which
+  numbers go in which row and column. So is when a cut file or a missing checksum is warned of.
 - That the tables' means, moves and deviations are rounded to the nearest, and an alarm's mean as a
   limit. Each way of rounding is proved, but not which one a printed number gets.
-- The sorting of cavities' moves. So the order of the status table is only tested, and so is that the
-  mold's move is the middle one.
+- The order of the status table.
 - That the default rules are Western Electric's.
 - That a command finishes, how long it takes and that it doesn't panic. The proofs are about calls
   that return.
@@ -272,4 +280,4 @@ a drift or scrap:
 
 Five million readings take about 12 seconds and 500 MB to check, with or without `--since`, or 650 MB
 from 5,000 files. `status` takes about 3 seconds on them for any window, and 750 MB if it lists them
-all as scrap.
+all as scrap. `freeze` takes about 3 seconds if they're all in the stretch.
