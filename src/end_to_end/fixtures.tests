@@ -1,0 +1,106 @@
+// What the tests in this folder share. They run the real main on a simulated machine.
+import server/scenarios { CommandResult, run_command, write_file }
+import /src/main
+
+pub fn write_rows(file: Str, rows: Str) { write_file(file, "shot,cavity,value\n{rows}") }
+
+pub fn refusal(message: Str) -> CommandResult {
+  CommandResult { exit_code: 2, stderr: "drift: {message}\n" }
+}
+
+pub fn cut_warning(file: Str) -> Text {
+  "drift: warning: {file} doesn't end in a line break, so it may be cut short\n"
+}
+
+// In shots 1 to 3, cavity A has mean 10 and deviation 0.1, and B has mean 21 and deviation √3.
+pub const good = """
+  shot,cavity,value
+  1,A,9.9
+  1,B,20
+  2,A,10.0
+  2,B,20
+  3,A,10.1
+  3,B,23
+
+  """
+
+pub const freeze_good = "freeze good.csv --from 1 --to 3 --min-readings 3 -o base"
+
+pub const good_table = """
+  Baseline: shots 1 to 3
+
+  cavity  readings    mean     sd  lower limit  upper limit
+  A              3  10.000  0.100        9.700       10.300
+  B              3   21.00   1.73        15.81        26.19
+
+  """
+
+pub fn with_tool(scene: fn()) {
+  scenarios.run(main.main, autostart: false, files: [("good.csv", good)], scene)
+}
+
+pub fn check_rows(rows: Str, options: Str = "") -> CommandResult {
+  _ = run_command(freeze_good)
+  run_command("check base - {options}", input: "shot,cavity,value\n{rows}")
+}
+
+pub const freeze_shifts = "freeze first.csv second.csv --from 1 --to 3 --min-readings 3 -o base"
+
+pub fn with_shifts(scene: fn()) {
+  with_tool(() => {
+    write_file("first.csv", "shot,cavity,value\n1,A,9.0\n1,B,19.0\n2,A,10.0\n")
+    write_file(
+      "second.csv",
+      "Value,Cavity,Shot,note\n20.0,B,2,\"ok, 2\"\" gauge\"\n21.0,B,3,\n11.0,A,3,\n",
+    )
+    write_file("idle.csv", "shot,cavity,value\n")
+    scene()
+  })
+}
+
+pub const shifts_table = """
+  Baseline: shots 1 to 3
+
+  cavity  readings    mean     sd  lower limit  upper limit
+  A              3  10.000  1.000        7.000       13.000
+  B              3  20.000  1.000       17.000       23.000
+
+  """
+
+// Freezes b.json, in which A has mean 10 and B has mean 20, each with deviation 1. In mon.csv, B is
+// out of limits at shot 4, and A at shot 5.
+pub fn with_monday(scene: fn()) {
+  with_tool(() => {
+    write_rows("good.csv", "1,A,9.0\n1,B,19.0\n2,A,10.0\n2,B,20.0\n3,A,11.0\n3,B,21.0\n")
+    expect run_command("freeze good.csv --from 1 --to 3 --min-readings 3 -o b.json")
+      == CommandResult { stdout: shifts_table }
+    write_rows(
+      "mon.csv",
+      "4,A,10.0\n4,B,16.0\n5,A,14.0\n5,B,20.0\n6,A,10.0\n6,B,20.0\n"
+        + "7,A,10.0\n7,B,20.0\n8,A,10.0\n8,B,20.0\n9,A,10.0\n9,B,20.0\n",
+    )
+    scene()
+  })
+}
+
+// A file that an earlier version froze. A has mean 10 and B has mean 20, each with deviation 1.
+pub const old_baseline = `{"stretch": {"first": 1, "last": 3}, "min_readings": 3, "cavities": {`
+  + `"A": {"count": 3, "places": 1, "baseline": {"usable": {"mean": "300/30", "variance": "1800/1800"}}},`
+  + `"B": {"count": 3, "places": 1, "baseline": {"usable": {"mean": "600/30", "variance": "1800/1800"}}}}}`
+
+// A cavity's rows for shots 1 to `count`, which have the usual value but for the odd ones.
+pub fn stretch_rows(cavity: Str, count: Int, usual: Str, odd: [(Int, Str)]) -> Text {
+  var rows = ""
+  for shot in reverse 1..=count {
+    rows.add("{shot},{cavity},{odd.first_where(each => each.0 == shot)?.1 else usual}\n")
+  }
+
+  rows
+}
+
+// For each shot, which of three files has it, and the two cavities' values.
+pub type Shift = Int where 0 <= it <= 2
+pub type Value = Int where 0 <= it <= 9
+pub type Shots = List<(Shift, Value, Value)> where 4 <= it.size <= 16
+
+pub type Small = Int where -4 <= it <= 4
