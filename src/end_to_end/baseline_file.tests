@@ -1,6 +1,6 @@
 // How every command treats a baseline file that's damaged, or older than checksums.
 import server/scenarios { CommandResult, read_file, run_command, write_file }
-import ./fixtures { freeze_good, freeze_shifts, old_baseline, refusal, with_shifts, with_tool }
+import ./fixtures { freeze_good, old_baseline, refusal, with_shifts, with_tool, write_rows }
 
 test "every command refuses a baseline with more places than its mean has" with scenarios {
   with_tool(() => {
@@ -41,9 +41,8 @@ test "every command refuses a baseline that was edited" with scenarios {
 
 test "a baseline with no checksum gets a warning, and the same answer" with scenarios {
   with_shifts(() => {
-    _ = run_command(freeze_shifts)
     write_file("old", old_baseline)
-    write_file("late.csv", "shot,cavity,value\n4,A,13.1\n")
+    write_rows("late.csv", "4,A,13.1\n")
     (command, rest) = each(("show", ""), ("check", "late.csv"), ("capability", "--lower 1"))
     new = run_command("{command} base {rest}")
     expect new.exit_code != 2 and new.stderr.is_empty()

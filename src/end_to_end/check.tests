@@ -2,7 +2,8 @@
 import server/scenarios { CommandResult, run_command, write_file }
 import /src/helpers { number }
 import ./fixtures {
-  check_rows, freeze_good, freeze_shifts, good, good_table, old_baseline, with_shifts, with_tool,
+  check_rows, freeze_good, good, good_table, header, old_baseline, with_shifts, with_tool,
+  write_rows,
 }
 
 test "readings on the limits are in control" with scenarios {
@@ -27,7 +28,7 @@ test "a printed limit is in control, and the next number out raises an alarm" (
   is_upper: Bool,
 ) with scenarios {
   with_tool(() => {
-    write_file("good.csv", "shot,cavity,value\n1,A,{a}\n2,A,{b}.0\n3,A,0.5\n")
+    write_rows("good.csv", "1,A,{a}\n2,A,{b}.0\n3,A,0.5\n")
     row = run_command(freeze_good).stdout.lines()[3].words().list()
     limit = number(row[if is_upper { 5 } else { 4 }])
     stray = limit.step(if is_upper { 1 } else { -1 })
@@ -144,13 +145,12 @@ test "a cavity's name can't forge a line of the report" with scenarios {
 
 test "a run is found across a shift change" with scenarios {
   with_shifts(() => {
-    _ = run_command(freeze_shifts)
     write_file(
       "tue.csv",
       "Value,Cavity,Shot\n10.5,A,8\n20.0,B,8\n10.2,A,9\n20.3,B,9\n"
         + "10.6,A,10\n19.7,B,10\n10.1,A,11\n20.1,B,11\n",
     )
-    monday = "shot,cavity,value\n4,A,10.1\n4,B,20.1\n5,A,10.4\n5,B,19.9\n"
+    monday = "{header}4,A,10.1\n4,B,20.1\n5,A,10.4\n5,B,19.9\n"
       + "6,A,10.2\n6,B,20.2\n7,A,10.3\n7,B,19.8\n"
     files = each("tue.csv idle.csv -", "idle.csv - tue.csv")
     expect run_command("check base {files} --rule '7 same-side'", input: monday) == CommandResult {

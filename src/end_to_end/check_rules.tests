@@ -26,7 +26,7 @@ test "a misspelled rule is refused" with scenarios {
 test "check says which rules it used, as they were typed" with scenarios {
   with_monday(() => {
     options = "--since 9 --rule '6 trending' --rule ' 3  above 1.50' --rule '6 trending'"
-    expect run_command("check b.json mon.csv {options}") == CommandResult {
+    expect run_command("check base mon.csv {options}") == CommandResult {
       stdout: """
         Baseline: shots 1 to 3. Only shots from 9 on are judged.
         Rules: control limits, 6 trending, 3 above 1.50, 6 trending
@@ -76,8 +76,8 @@ test "every report names its rules, and asking for those gives the same report" 
 
   with_monday(() => {
     write_rows("all.csv", rows)
-    result = run_command("check b.json all.csv{options}")
+    result = run_command("check base all.csv{options}")
     expect result.stdout.lines()[1] == "Rules: control limits, {named.join(", ")}"
-    expect run_command("check b.json all.csv -r '{named.join("' -r '")}'") == result
+    expect run_command("check base all.csv -r '{named.join("' -r '")}'") == result
   })
 }

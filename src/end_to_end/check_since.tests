@@ -4,7 +4,7 @@ import ./fixtures { Shots, cut_warning, good, refusal, with_monday, write_rows }
 
 test "--since drops the alarms before its shot, and keeps one at it" with scenarios {
   with_monday(() => {
-    expect run_command("check b.json good.csv mon.csv") == CommandResult {
+    expect run_command("check base first.csv second.csv mon.csv") == CommandResult {
       exit_code: 1,
       stdout: """
         Baseline: shots 1 to 3. Only later shots are judged.
@@ -23,7 +23,7 @@ test "--since drops the alarms before its shot, and keeps one at it" with scenar
         """,
     }
 
-    expect run_command("check b.json good.csv mon.csv --since 5") == CommandResult {
+    expect run_command("check base first.csv second.csv mon.csv --since 5") == CommandResult {
       exit_code: 1,
       stdout: """
         Baseline: shots 1 to 3. Only shots from 5 on are judged.
@@ -39,7 +39,7 @@ test "--since drops the alarms before its shot, and keeps one at it" with scenar
         """,
     }
 
-    expect run_command("check b.json good.csv mon.csv --since 6") == CommandResult {
+    expect run_command("check base first.csv second.csv mon.csv --since 6") == CommandResult {
       stdout: """
         Baseline: shots 1 to 3. Only shots from 6 on are judged.
         Rules: control limits, 2 of 3 beyond 2, 4 of 5 beyond 1, 8 same-side
@@ -56,7 +56,7 @@ test "--since drops the alarms before its shot, and keeps one at it" with scenar
 test "--since needn't be a shot that was measured" with scenarios {
   with_monday(() => {
     write_rows("tue.csv", "11,A,10.5\n11,B,20.0\n12,A,10.2\n12,B,19.5\n13,A,10.4\n13,B,20.5\n")
-    expect run_command("check b.json tue.csv mon.csv --since 10 -r '3 above'") == CommandResult {
+    expect run_command("check base tue.csv mon.csv --since 10 -r '3 above'") == CommandResult {
       exit_code: 1,
       stdout: """
         Baseline: shots 1 to 3. Only shots from 10 on are judged.
@@ -77,7 +77,7 @@ test "--since needn't be a shot that was measured" with scenarios {
 test "a cavity with no readings from --since on isn't judged" with scenarios {
   with_monday(() => {
     write_rows("wed.csv", "4,C,5.0\n14,A,10.0\n15,A,9.5\n15,C,5.0\n")
-    expect run_command("check b.json mon.csv wed.csv --since 14") == CommandResult {
+    expect run_command("check base mon.csv wed.csv --since 14") == CommandResult {
       exit_code: 3,
       stdout: """
         Baseline: shots 1 to 3. Only shots from 14 on are judged.
@@ -92,7 +92,7 @@ test "a cavity with no readings from --since on isn't judged" with scenarios {
     }
 
     last = Int.max_value()
-    beyond = run_command("check b.json mon.csv --since {last}")
+    beyond = run_command("check base mon.csv --since {last}")
     expect beyond.exit_code == 3 and not beyond.stdout.contains("ALARM")
     expect beyond.stdout.count("NOT JUDGED: no readings from shot {last} on\n") == 2
   })
@@ -102,8 +102,8 @@ test "a run that's split between two mornings is reported on the second" with sc
   with_monday(() => {
     write_rows("tue.csv", "10,A,10.5\n11,A,10.2\n11,B,20.0\n")
     write_rows("wed.csv", "12,A,10.4\n12,B,20.0\n")
-    expect run_command("check b.json mon.csv tue.csv --since 10 -r '3 above'").exit_code == 0
-    expect run_command("check b.json mon.csv tue.csv wed.csv --since 12 -r '3 above'")
+    expect run_command("check base mon.csv tue.csv --since 10 -r '3 above'").exit_code == 0
+    expect run_command("check base mon.csv tue.csv wed.csv --since 12 -r '3 above'")
       == CommandResult {
         exit_code: 1,
         stdout: """
@@ -126,11 +126,11 @@ test "--since has to be a whole number after the stretch, and only check takes i
   with_monday(() => {
     result = run_command(
       each(
-        "check b.json mon.csv --since {each("3", "0", "-1", "4.5", "4.0", "1e1", "four", "''", "")}",
-        "check b.json mon.csv --since 9223372036854775808",
-        "status b.json mon.csv --since 4",
-        "show b.json --since 4",
-        "capability b.json --lower 1 --since 4",
+        "check base mon.csv --since {each("3", "0", "-1", "4.5", "4.0", "1e1", "four", "''", "")}",
+        "check base mon.csv --since 9223372036854775808",
+        "status base mon.csv --since 4",
+        "show base --since 4",
+        "capability base --lower 1 --since 4",
         "freeze good.csv --from 1 --to 3 --min-readings 3 -o new --since 4",
       )
     )
@@ -141,11 +141,11 @@ test "--since has to be a whole number after the stretch, and only check takes i
 test "rows before --since are still refused and warned of" with scenarios {
   with_monday(() => {
     write_rows("bad.csv", "4,A,oops\n6,A,10.0\n6,B,20.0\n")
-    expect run_command("check b.json bad.csv --since 6")
+    expect run_command("check base bad.csv --since 6")
       == refusal("bad.csv: line 2: the value must be a decimal number, such as 12.05")
-    expect run_command("check b.json mon.csv mon.csv --since 10")
+    expect run_command("check base mon.csv mon.csv --since 10")
       == refusal("cavity A has a reading for shot 4 in both mon.csv and mon.csv")
-    expect run_command("check b.json - mon.csv --since 6", input: good.trim_end()).stderr
+    expect run_command("check base - mon.csv --since 6", input: good.trim_end()).stderr
       == cut_warning("-")
   })
 }
@@ -160,7 +160,7 @@ test "--since the first shot after the stretch changes only the wording" (shots:
     }
 
     write_rows("all.csv", rows)
-    command = "check b.json all.csv -r '2 of 3 same-side' -r '3 trending'"
+    command = "check base all.csv -r '2 of 3 same-side' -r '3 trending'"
     plain = run_command(command)
     expect run_command("{command} --since 4") == CommandResult {
       ..plain,

@@ -2,7 +2,9 @@
 import server/scenarios { CommandResult, run_command, write_file }
 import /src/main
 
-pub fn write_rows(file: Str, rows: Str) { write_file(file, "shot,cavity,value\n{rows}") }
+pub const header = "shot,cavity,value\n"
+
+pub fn write_rows(file: Str, rows: Str) { write_file(file, "{header}{rows}") }
 
 pub fn refusal(message: Str) -> CommandResult {
   CommandResult { exit_code: 2, stderr: "drift: {message}\n" }
@@ -35,45 +37,35 @@ pub const good_table = """
 
   """
 
+// The machine starts with good.csv, and nothing frozen.
 pub fn with_tool(scene: fn()) {
   scenarios.run(main.main, autostart: false, files: [("good.csv", good)], scene)
 }
 
+// Freezes good.csv as `base`, and checks these rows against it.
 pub fn check_rows(rows: Str, options: Str = "") -> CommandResult {
   _ = run_command(freeze_good)
-  run_command("check base - {options}", input: "shot,cavity,value\n{rows}")
+  run_command("check base - {options}", input: "{header}{rows}")
 }
 
-pub const freeze_shifts = "freeze first.csv second.csv --from 1 --to 3 --min-readings 3 -o base"
-
+// Freezes `base` from first.csv and second.csv, in which A has mean 10 and B has mean 20, each with
+// deviation 1. idle.csv has no readings.
 pub fn with_shifts(scene: fn()) {
   with_tool(() => {
-    write_file("first.csv", "shot,cavity,value\n1,A,9.0\n1,B,19.0\n2,A,10.0\n")
+    write_rows("first.csv", "1,A,9.0\n1,B,19.0\n2,A,10.0\n")
     write_file(
       "second.csv",
       "Value,Cavity,Shot,note\n20.0,B,2,\"ok, 2\"\" gauge\"\n21.0,B,3,\n11.0,A,3,\n",
     )
-    write_file("idle.csv", "shot,cavity,value\n")
+    write_rows("idle.csv", "")
+    _ = run_command("freeze first.csv second.csv --from 1 --to 3 --min-readings 3 -o base")
     scene()
   })
 }
 
-pub const shifts_table = """
-  Baseline: shots 1 to 3
-
-  cavity  readings    mean     sd  lower limit  upper limit
-  A              3  10.000  1.000        7.000       13.000
-  B              3  20.000  1.000       17.000       23.000
-
-  """
-
-// Freezes b.json, in which A has mean 10 and B has mean 20, each with deviation 1. In mon.csv, B is
-// out of limits at shot 4, and A at shot 5.
+// Adds mon.csv to the shifts. In it, B is out of limits at shot 4, and A at shot 5.
 pub fn with_monday(scene: fn()) {
-  with_tool(() => {
-    write_rows("good.csv", "1,A,9.0\n1,B,19.0\n2,A,10.0\n2,B,20.0\n3,A,11.0\n3,B,21.0\n")
-    expect run_command("freeze good.csv --from 1 --to 3 --min-readings 3 -o b.json")
-      == CommandResult { stdout: shifts_table }
+  with_shifts(() => {
     write_rows(
       "mon.csv",
       "4,A,10.0\n4,B,16.0\n5,A,14.0\n5,B,20.0\n6,A,10.0\n6,B,20.0\n"
@@ -88,19 +80,11 @@ pub const old_baseline = `{"stretch": {"first": 1, "last": 3}, "min_readings": 3
   + `"A": {"count": 3, "places": 1, "baseline": {"usable": {"mean": "300/30", "variance": "1800/1800"}}},`
   + `"B": {"count": 3, "places": 1, "baseline": {"usable": {"mean": "600/30", "variance": "1800/1800"}}}}}`
 
-// A cavity's rows for shots 1 to `count`, which have the usual value but for the odd ones.
-pub fn stretch_rows(cavity: Str, count: Int, usual: Str, odd: [(Int, Str)]) -> Text {
-  var rows = ""
-  for shot in reverse 1..=count {
-    rows.add("{shot},{cavity},{odd.first_where(each => each.0 == shot)?.1 else usual}\n")
-  }
-
-  rows
-}
+type Shift = Int where 0 <= it <= 2
+type Value = Int where 0 <= it <= 9
 
 // For each shot, which of three files has it, and the two cavities' values.
-pub type Shift = Int where 0 <= it <= 2
-pub type Value = Int where 0 <= it <= 9
 pub type Shots = List<(Shift, Value, Value)> where 4 <= it.size <= 16
 
+// A drawn reading. There are few of them, so that they often tie.
 pub type Small = Int where -4 <= it <= 4

@@ -2,9 +2,7 @@
 import server/scenarios {
   CommandResult, check_all_or_nothing, check_concurrent, read_file, run_command, write_file,
 }
-import ./fixtures {
-  freeze_good, freeze_shifts, good, good_table, refusal, shifts_table, with_shifts, with_tool,
-}
+import ./fixtures { freeze_good, good, good_table, refusal, with_shifts, with_tool, write_rows }
 
 test "freeze saves the baselines, and show prints them again" with scenarios {
   with_tool(() => {
@@ -64,7 +62,16 @@ test "whatever fails, a baseline is saved whole or not at all" with scenarios {
 
 test "a baseline is frozen from several files, each with its own header" with scenarios {
   with_shifts(() => {
-    expect run_command(freeze_shifts) == CommandResult { stdout: shifts_table }
+    stdout = """
+      Baseline: shots 1 to 3
+
+      cavity  readings    mean     sd  lower limit  upper limit
+      A              3  10.000  1.000        7.000       13.000
+      B              3  20.000  1.000       17.000       23.000
+
+      """
+    expect run_command("freeze first.csv second.csv --from 1 --to 3 --min-readings 3 -o both")
+      == CommandResult { stdout }
     expect run_command("freeze first.csv idle.csv --from 1 --to 3 -o new")
       == refusal("first.csv, idle.csv: the readings end at shot 2, before the stretch does")
   })
@@ -84,7 +91,7 @@ test "bad input is refused, with the reason" with scenarios {
       == refusal("good.csv: line 8: the value must be a decimal number, such as 12.05")
     write_file("good.csv", good + "4,A\n")
     expect run_command(freeze_good).stderr.contains("line 8")
-    write_file("good.csv", "shot,cavity,value\n")
+    write_rows("good.csv", "")
     expect run_command(freeze_good) == refusal("good.csv: there are no readings")
     write_file("good.csv", [0xff, 0xfe, '\n'])
     expect run_command(freeze_good) == refusal("good.csv: it isn't UTF-8 text")

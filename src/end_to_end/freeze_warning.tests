@@ -1,6 +1,16 @@
 // `freeze`'s warning of strays: frozen readings that are beyond their own control limits.
 import server/scenarios { CommandResult, read_file, run_command }
-import ./fixtures { Small, refusal, stretch_rows, with_tool, write_rows }
+import ./fixtures { Small, refusal, with_tool, write_rows }
+
+// A cavity's rows for shots 1 to `count`, which have the usual value but for the odd ones.
+fn stretch_rows(cavity: Str, count: Int, usual: Str, odd: [(Int, Str)]) -> Text {
+  var rows = ""
+  for shot in reverse 1..=count {
+    rows.add("{shot},{cavity},{odd.first_where(each => each.0 == shot)?.1 else usual}\n")
+  }
+
+  rows
+}
 
 fn stray_warning(cavity: Str, share: Str, farthest: Str) -> Text {
   "drift: warning: cavity {cavity} has {share} readings beyond its own limits, "

@@ -1,8 +1,8 @@
 // How `freeze`, `check` and `status` read, refuse and warn of files of readings.
 import server/scenarios { CommandResult, read_file, run_command, write_file }
 import ./fixtures {
-  Shots, cut_warning, freeze_good, freeze_shifts, good, good_table, old_baseline, refusal,
-  with_shifts, with_tool, write_rows,
+  Shots, cut_warning, freeze_good, good, good_table, header, old_baseline, refusal, with_shifts,
+  with_tool, write_rows,
 }
 
 test "one bad row refuses the whole file, so nothing is frozen or judged" with scenarios {
@@ -97,19 +97,15 @@ test "a file that's cut anywhere but between lines gets a warning" with scenario
 
 test "one bad file refuses the whole run, and is named with its own line" with scenarios {
   with_shifts(() => {
-    _ = run_command(freeze_shifts)
     (text, message) = each(
-      ("shot,cavity,value\n4,A,10\n5,,10\n", "bad.csv: line 3: the cavity is blank"),
+      ("{header}4,A,10\n5,,10\n", "bad.csv: line 3: the cavity is blank"),
       (
         "shot,cavity,value,\"checked\r\nby\"\r\n4,A,10.1,QC\r\n",
         "bad.csv: line 1: a quote opens a cell that holds a line break",
       ),
+      ("{header}4,A,10\n4,A,10\n", "bad.csv: cavity A has more than one reading for shot 4"),
       (
-        "shot,cavity,value\n4,A,10\n4,A,10\n",
-        "bad.csv: cavity A has more than one reading for shot 4",
-      ),
-      (
-        "shot,cavity,value\n4,A,10\n2,A,10.0\n",
+        "{header}4,A,10\n2,A,10.0\n",
         "cavity A has a reading for shot 2 in both first.csv and bad.csv",
       ),
     )
@@ -124,7 +120,6 @@ test "one bad file refuses the whole run, and is named with its own line" with s
 
 test "it takes at least one file, and standard input at most once" with scenarios {
   with_shifts(() => {
-    _ = run_command(freeze_shifts)
     (files, reason) =
       each(("", "READINGS"), ("- -", "- only once"), ("- idle.csv -", "- only once"))
     result = run_command(
@@ -138,9 +133,8 @@ test "it takes at least one file, and standard input at most once" with scenario
 
 test "each file that may be cut short gets its own warning" with scenarios {
   with_shifts(() => {
-    _ = run_command(freeze_shifts)
-    write_file("live.csv", "shot,cavity,value\n4,A,10.1")
-    result = run_command("check base live.csv idle.csv -", input: "shot,cavity,value\n4,B,23")
+    write_rows("live.csv", "4,A,10.1")
+    result = run_command("check base live.csv idle.csv -", input: "{header}4,B,23")
     expect result.exit_code == 0 and result.stderr == cut_warning("live.csv") + cut_warning("-")
   })
 }
@@ -148,7 +142,7 @@ test "each file that may be cut short gets its own warning" with scenarios {
 test "how the readings are split among files changes no baseline, alarm or verdict" (shots: Shots)
     with scenarios {
   with_tool(() => {
-    var whole = "shot,cavity,value\n"
+    var whole: Text = header
     var parts = List<Text>.filled(3, whole)
     for shot, (shift, a, b) in shots {
       rows = "{shot},A,{a}\n{shot},B,0.{b}\n"
@@ -172,7 +166,6 @@ test "how the readings are split among files changes no baseline, alarm or verdi
 
 test "status reads, refuses and warns of files as check does" with scenarios {
   with_shifts(() => {
-    _ = run_command(freeze_shifts)
     write_file("old", old_baseline)
     write_file("edited", (read_file("base") else panic("it was just frozen")).replace("3", "4"))
     write_rows("bad.csv", "4,A,ten\n")
@@ -183,7 +176,7 @@ test "status reads, refuses and warns of files as check does" with scenarios {
       "base first.csv first.csv",
       "base idle.csv -",
     )
-    input = "shot,cavity,value\n4,A,10"
+    input = "{header}4,A,10"
     checked = run_command("check {files}", input: input)
     result = run_command("status {files}", input: input)
     expect not checked.stderr.is_empty()

@@ -1,16 +1,27 @@
 // The drift and scrap that `status` prints, and the options that it refuses.
 import server/scenarios { CommandResult, run_command, write_file }
-import ./fixtures { freeze_good, good, stretch_rows, with_tool, write_rows }
+import ./fixtures { freeze_good, good, with_tool, write_rows }
 
-// Freezes b.json, in which A, B and C have mean 10 and deviation 1, and D mean 10 and deviation 2.
-fn with_four_cavities(scene: fn()) {
+const usual = "9.0 10.0 11.0"
+
+// Freezes `base` from base.csv, in which A, B and C have mean 10 and deviation 1. D has mean 10 and
+// deviation 2, with one more place, unless it's given other values.
+fn with_four_cavities(values_of_d: Str = "8.00 10.00 12.00", scene: fn()) {
+  var rows = ""
+  for (name, values) in [("A", usual), ("B", usual), ("C", usual), ("D", values_of_d)] {
+    for at, value in values.words().list() { rows.add("{at + 1},{name},{value}\n") }
+  }
+
   with_tool(() => {
-    write_rows(
-      "base.csv",
-      "1,A,9.0\n1,B,9.0\n1,C,9.0\n1,D,8.00\n2,A,10.0\n2,B,10.0\n2,C,10.0\n2,D,10.00\n"
-        + "3,A,11.0\n3,B,11.0\n3,C,11.0\n3,D,12.00\n",
-    )
-    expect run_command("freeze base.csv --from 1 --to 3 --min-readings 3 -o b.json")
+    write_rows("base.csv", rows)
+    _ = run_command("freeze base.csv --from 1 --to 3 --min-readings 3 -o base")
+    scene()
+  })
+}
+
+test "each of the four cavities is frozen with its own deviation and places" with scenarios {
+  with_four_cavities(() => {
+    expect run_command("freeze base.csv --from 1 --to 3 --min-readings 3 -o again")
       == CommandResult {
         stdout: """
           Baseline: shots 1 to 3
@@ -23,8 +34,6 @@ fn with_four_cavities(scene: fn()) {
 
           """,
       }
-
-    scene()
   })
 }
 
@@ -35,7 +44,7 @@ test "status names the one cavity that drifted, across two files" with scenarios
       "mon.csv",
       "4,A,14.0\n4,B,10.0\n4,C,11.0\n4,D,10.00\n5,A,10.5\n5,B,9.5\n5,C,12.0\n5,D,8.00\n",
     )
-    expect run_command("status b.json tue.csv mon.csv --latest 2") == CommandResult {
+    expect run_command("status base tue.csv mon.csv --latest 2") == CommandResult {
       exit_code: 1,
       stdout: """
         Baseline: shots 1 to 3
@@ -60,7 +69,7 @@ test "status tells a cavity that moved with the mold from one that moved on its 
       "step.csv",
       "4,A,7.5\n4,B,8.0\n4,C,5.0\n4,D,7.00\n5,A,6.5\n5,B,8.0\n5,C,5.2\n5,D,7.00\n",
     )
-    expect run_command("status b.json step.csv --latest 2 --lower 4") == CommandResult {
+    expect run_command("status base step.csv --latest 2 --lower 4") == CommandResult {
       exit_code: 1,
       stdout: """
         Baseline: shots 1 to 3. Tolerance: at least 4
@@ -78,19 +87,17 @@ test "status tells a cavity that moved with the mold from one that moved on its 
   })
 }
 
+// The status once each cavity has read its value at both shot 4 and shot 5.
 fn status_of_four(a: Str, b: Str, c: Str, d: Str) -> CommandResult {
-  var rows = ""
-  for (name, value) in [("A", a), ("B", b), ("C", c), ("D", d)] {
-    rows.add(stretch_rows(name, 5, value, [(1, "9.0"), (2, "10.0"), (3, "11.0")]))
-  }
-
-  write_rows("all.csv", rows)
-  _ = run_command("freeze all.csv --from 1 --to 3 --min-readings 3 -o b.json")
-  run_command("status b.json all.csv --latest 2")
+  write_rows(
+    "later.csv",
+    "4,A,{a}\n4,B,{b}\n4,C,{c}\n4,D,{d}\n5,A,{a}\n5,B,{b}\n5,C,{c}\n5,D,{d}\n",
+  )
+  run_command("status base base.csv later.csv --latest 2")
 }
 
 test "half of a mold doesn't pass for the whole of it" with scenarios {
-  with_tool(() => {
+  with_four_cavities(values_of_d: usual, () => {
     expect status_of_four("12.0", "12.0", "10.0", "10.0") == CommandResult {
       exit_code: 1,
       stdout: """
@@ -110,7 +117,7 @@ test "half of a mold doesn't pass for the whole of it" with scenarios {
 }
 
 test "a mold of four has moved as far as three of its cavities have" with scenarios {
-  with_tool(() => {
+  with_four_cavities(values_of_d: usual, () => {
     expect status_of_four("6.8", "7.5", "8.0", "10.5") == CommandResult {
       exit_code: 1,
       stdout: """
@@ -136,7 +143,7 @@ test "status lists all later scrap, even of a cavity that isn't judged" with sce
       "4,A,7.9\n4,B,11.0\n4,C,12.5\n4,X,1\n5,A,11.5\n5,B,11.6\n5,X,2\n6,A,10.0\n6,X,3\n"
         + "7,A,10.0\n7,B,12.0\n7,X,4\n8,X,5\n9,X,6\n10,X,8.5\n",
     )
-    expect run_command("status b.json base.csv scrap.csv --latest 2 --lower 8.5 --upper 11.5")
+    expect run_command("status base base.csv scrap.csv --latest 2 --lower 8.5 --upper 11.5")
       == CommandResult {
         exit_code: 1,
         stdout: """
@@ -176,7 +183,7 @@ test "a move that's barely past its threshold has drifted, and looks it" with sc
       "4,A,11.0\n4,B,11.0\n4,C,9.9\n4,D,10.00\n5,A,11.0\n5,B,11.0000000000000000000001\n"
         + "5,C,9.9\n5,D,10.00\n",
     )
-    expect run_command("status b.json close.csv --latest 2") == CommandResult {
+    expect run_command("status base close.csv --latest 2") == CommandResult {
       exit_code: 1,
       stdout: """
         Baseline: shots 1 to 3
@@ -201,21 +208,20 @@ test "a steady mold with no scrap exits with 0" with scenarios {
       "4,A,11.0\n4,B,8.0\n4,C,10.0\n4,D,11.00\n5,A,11.5\n5,B,8.5\n5,C,10.0\n5,D,12.00\n"
         + "6,A,12.0\n6,B,9.0\n6,C,10.1\n6,D,13.00\n",
     )
-    expect run_command("status b.json calm.csv --latest 3 --beyond 1.5 --upper 13")
-      == CommandResult {
-        stdout: """
-          Baseline: shots 1 to 3. Tolerance: at most 13
+    expect run_command("status base calm.csv --latest 3 --beyond 1.5 --upper 13") == CommandResult {
+      stdout: """
+        Baseline: shots 1 to 3. Tolerance: at most 13
 
-          Latest 3 readings, threshold 1.5 sd. Whole mold moved: 0.0333
+        Latest 3 readings, threshold 1.5 sd. Whole mold moved: 0.0333
 
-          cavity  shots     mean   moved  in sd     Cpk  out  verdict
-          A         4-6   11.500   1.500   1.50   1.000    0  steady
-          B         4-6    8.500  -1.500  -1.50   3.000    0  steady
-          D         4-6  12.0000  2.0000   1.00   0.333    0  steady
-          C         4-6   10.033   0.033   0.04  17.128    0  steady
+        cavity  shots     mean   moved  in sd     Cpk  out  verdict
+        A         4-6   11.500   1.500   1.50   1.000    0  steady
+        B         4-6    8.500  -1.500  -1.50   3.000    0  steady
+        D         4-6  12.0000  2.0000   1.00   0.333    0  steady
+        C         4-6   10.033   0.033   0.04  17.128    0  steady
 
-          """,
-      }
+        """,
+    }
   })
 }
 
@@ -229,7 +235,7 @@ test "status needs 20 later readings by default, and doesn't look at those befor
     }
 
     write_rows("few.csv", rows)
-    expect run_command("status b.json few.csv") == CommandResult {
+    expect run_command("status base few.csv") == CommandResult {
       exit_code: 3,
       stdout: """
         Baseline: shots 1 to 3
@@ -259,7 +265,7 @@ test "status refuses options that make no sense" with scenarios {
       ("--lower 1 --upper 1.0", "--lower has to be less than --upper"),
       ("--rule '7 above'", "unknown option"),
     )
-    result = run_command("status b.json base.csv {options}")
+    result = run_command("status base base.csv {options}")
     expect result.exit_code == 2 and result.stdout.is_empty() and result.stderr.contains(reason)
   })
 }

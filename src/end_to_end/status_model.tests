@@ -2,15 +2,16 @@
 // are few and small, so that moves often tie, or land exactly on a threshold.
 import unicode
 import server/scenarios { CommandResult, run_command }
-import ./fixtures { Shift, Small, with_tool, write_rows }
+import ./fixtures { Small, with_tool, write_rows }
 
 type Smalls = List<Small> where it.size <= 5
 type Spread = Int where 1 <= it <= 2
+type Zeros = Int where 0 <= it <= 2
 type Halves = Int where 1 <= it <= 4
 type Latest = Int where 2 <= it <= 3
 
 // Its baseline is -spread, 0, spread and any extra reading, each written with `zeros` places.
-data ModelCavity { spread: Spread, extra: Small?, zeros: Shift, later: Smalls }
+data ModelCavity { spread: Spread, extra: Small?, zeros: Zeros, later: Smalls }
 type ModelCavities = List<ModelCavity> where 1 <= it.size <= 7
 
 // A mean of two, three or four whole numbers is a whole number of twelfths. So the model keeps a
