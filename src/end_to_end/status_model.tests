@@ -67,26 +67,20 @@ fn model_verdict(moved: Int, variance: Int, halves: Halves, mold_moved: Int?) ->
   "{drifted} {if is_with { "with the mold" } else { "on its own" }}"
 }
 
-test "status matches a plain model" (
-  cavities: ModelCavities,
-  latest: Latest,
-  halves: Halves,
-  lower: Small?,
-  upper: Small?,
-) with scenarios {
-  var rows = "", options = "--latest {latest} --beyond {model_decimal(5 * halves, 1)}"
-  var limits = List<Text>()
-  if lower is some(limit) {
-    options.add(" --lower {limit}")
-    limits.push("at least {limit}")
-  }
+data ModelOptions { latest: Latest, halves: Halves, lower: Small?, upper: Small? }
 
-  if upper is some(limit) {
-    options.add(" --upper {limit}")
-    limits.push("at most {limit}")
-  }
+fn ModelOptions.threshold(self) -> Text { model_decimal(5 * @halves, 1) }
 
-  // The stretch ends at shot 3, and the later rows are in reverse.
+fn ModelOptions.arguments(self) -> Text {
+  var typed = "--latest {@latest} --beyond {@threshold()}"
+  if @lower is some(limit) { typed.add(" --lower {limit}") }
+  if @upper is some(limit) { typed.add(" --upper {limit}") }
+  typed
+}
+
+// A cavity is named by its position. The stretch ends at shot 3, and the later rows are in reverse.
+fn input_rows(cavities: [ModelCavity]) -> Text {
+  var rows = ""
   for name, cavity in cavities {
     for at, value in cavity.base() {
       rows.add("{3 - at},{name},{value}.{"0".repeat(cavity.zeros)}\n")
@@ -95,85 +89,115 @@ test "status matches a plain model" (
     for at, value in reverse cavity.later { rows.add("{4 + 2 * at},{name},{value}\n") }
   }
 
-  judged = cavities.filter(cavity => cavity.later.size >= latest)
+  rows
+}
+
+fn model_heading(options: ModelOptions) -> Text {
+  var limits = List<Text>()
+  if options.lower is some(limit) { limits.push("at least {limit}") }
+  if options.upper is some(limit) { limits.push("at most {limit}") }
+  if limits.is_empty() { return "Baseline: shots 0 to 3" }
+  "Baseline: shots 0 to 3. Tolerance: {limits.join(", ")}"
+}
+
+fn model_scrap(cavity: ModelCavity, options: ModelOptions) -> List<Text> {
+  var scrap = List<Text>()
+  for at, value in cavity.later {
+    if value < (options.lower else value) or value > (options.upper else value) {
+      scrap.push("shot {4 + 2 * at}: {value}")
+    }
+  }
+
+  scrap
+}
+
+fn model_mold_move(judged: [ModelCavity], latest: Latest) -> Int? {
   moved = judged.map(cavity => cavity.moved(latest)).sorted()
-  mold_moved: Int? = if moved.size < 3 {
-    none
-  } else {
-    (a, b) = (moved[(moved.size - 1) / 2], moved[moved.size / 2])
-    if a * b < 0 { 0 } else if a.abs() < b.abs() { a } else { b }
+  if moved.size < 3 { return none }
+  (a, b) = (moved[(moved.size - 1) / 2], moved[moved.size / 2])
+  if a * b < 0 { 0 } else if a.abs() < b.abs() { a } else { b }
+}
+
+// The table is sorted by this. With numbers this small, sizes that differ at all differ in their
+// first twelve places.
+fn model_rank(cavity: ModelCavity, latest: Latest) -> Int {
+  if cavity.later.size < latest { return 1 }
+  move = cavity.moved(latest)
+  -move * move * 10.pow(12) / cavity.variance()
+}
+
+// A cavity's cells in the table, after its name.
+fn model_cells(cavity: ModelCavity, options: ModelOptions, mold_moved: Int?) -> List<Text> {
+  has_limit = options.lower is not none or options.upper is not none
+  out = if has_limit { "{model_scrap(cavity, options).size}" } else { "-" }
+  (count, latest) = (cavity.later.size, options.latest)
+  if count < latest {
+    reason = if count == 0 {
+      "no readings after shot 3"
+    } else {
+      "has {count} of {latest} later readings"
+    }
+
+    return ["-", "-", "-", "-", "-", out, "NOT JUDGED: {reason}"]
   }
 
-  var expected = "Baseline: shots 0 to 3"
-  expected.add(if limits.is_empty() { "\n\n" } else { ". Tolerance: {limits.join(", ")}\n\n" })
-  var ranked = List<(Int, List<Text>)>()
-  for name, cavity in cavities {
-    var scrap = List<Text>()
-    for at, value in cavity.later {
-      if value < (lower else value) or value > (upper else value) {
-        scrap.push("shot {4 + 2 * at}: {value}")
-      }
-    }
+  window = cavity.later.last_items(latest)
+  move = cavity.moved(latest)
+  [
+    "{4 + 2 * (count - latest)}-{2 + 2 * count}",
+    model_nearest(model_mean(window), cavity.zeros + 2),
+    model_nearest(move, cavity.zeros + 2),
+    model_decimal(model_quotient(100 * move, cavity.variance(), true), 2),
+    model_cpk(window, options.lower, options.upper),
+    out,
+    model_verdict(move, cavity.variance(), options.halves, mold_moved),
+  ]
+}
 
-    if not scrap.is_empty() {
-      expected.add("OUT OF TOLERANCE cavity {name}\n  {scrap.join(", ")}\n\n")
-    }
-
-    out = if limits.is_empty() { "-" } else { "{scrap.size}" }
-    count = cavity.later.size
-    if count < latest {
-      reason = if count == 0 {
-        "no readings after shot 3"
-      } else {
-        "has {count} of {latest} later readings"
-      }
-
-      ranked.push((1, ["{name}", "-", "-", "-", "-", "-", out, "NOT JUDGED: {reason}"]))
-      continue
-    }
-
-    window = cavity.later.last_items(latest)
-    move = cavity.moved(latest)
-
-    // With numbers this small, sizes that differ at all differ in their first twelve places.
-    ranked.push(
-      (
-        -move * move * 10.pow(12) / cavity.variance(),
-        [
-          "{name}",
-          "{4 + 2 * (count - latest)}-{2 + 2 * count}",
-          model_nearest(model_mean(window), cavity.zeros + 2),
-          model_nearest(move, cavity.zeros + 2),
-          model_decimal(model_quotient(100 * move, cavity.variance(), true), 2),
-          model_cpk(window, lower, upper),
-          out,
-          model_verdict(move, cavity.variance(), halves, mold_moved),
-        ],
-      )
-    )
-  }
-
-  places = (judged.map(cavity => cavity.zeros).max() else 0) + 2
-  expected.add("Latest {latest} readings, threshold {model_decimal(5 * halves, 1)} sd. ")
-  expected.add(
-    "Whole mold moved: {mold_moved.map(it => model_nearest(it, places)) else "unknown"}\n\n"
-  )
+fn model_table(cavities: [ModelCavity], options: ModelOptions, mold_moved: Int?) -> Text {
   var lines: List<List<Text>> = [
     ["cavity", "shots", "mean", "moved", "in sd", "Cpk", "out", "verdict"],
   ]
-  for (_, cells) in ranked.sorted_by(row => row.0) { lines.push(cells) }
-  expected.add(unicode.format_table(lines, [:left, :right, :right, :right, :right, :right, :right]))
+  names = List.filled_by(cavities.size, at => at)
+  for name in names.sorted_by(at => model_rank(cavities[at], options.latest)) {
+    lines.push(["{name}"] + model_cells(cavities[name], options, mold_moved))
+  }
 
-  has_trouble = expected.contains("DRIFTED") or expected.contains("OUT OF TOLERANCE")
+  unicode.format_table(lines, [:left, :right, :right, :right, :right, :right, :right])
+}
+
+fn model_result(cavities: [ModelCavity], options: ModelOptions) -> CommandResult {
+  var stdout = "{model_heading(options)}\n\n"
+  for name, cavity in cavities {
+    scrap = model_scrap(cavity, options)
+    if not scrap.is_empty() {
+      stdout.add("OUT OF TOLERANCE cavity {name}\n  {scrap.join(", ")}\n\n")
+    }
+  }
+
+  judged = cavities.filter(cavity => cavity.later.size >= options.latest)
+  mold_moved = model_mold_move(judged, options.latest)
+  places = (judged.map(cavity => cavity.zeros).max() else 0) + 2
+  mold_words = mold_moved.map(it => model_nearest(it, places)) else "unknown"
+  stdout.add("Latest {options.latest} readings, threshold {options.threshold()} sd. ")
+  stdout.add("Whole mold moved: {mold_words}\n\n")
+  stdout.add(model_table(cavities, options, mold_moved))
+
+  has_trouble = stdout.contains("DRIFTED") or stdout.contains("OUT OF TOLERANCE")
   exit_code = if has_trouble { 1 } else if judged.size < cavities.size { 3 } else { 0 }
+  CommandResult { exit_code, stdout }
+}
+
+test "status matches a plain model" (cavities: ModelCavities, options: ModelOptions)
+    with scenarios {
   with_tool(() => {
-    write_rows("all.csv", rows)
+    write_rows("all.csv", input_rows(cavities))
     _ = run_command("freeze all.csv --from 0 --to 3 --min-readings 3 -o base")
-    result = run_command("status base all.csv {options}")
-    if lower is some(low) and upper is some(high) and low >= high {
+    result = run_command("status base all.csv {options.arguments()}")
+    if options.lower is some(low) and options.upper is some(high) and low >= high {
       expect result.exit_code == 2 and result.stdout.is_empty()
     } else {
-      expect result == CommandResult { exit_code, stdout: expected }
+      expect result == model_result(cavities, options)
     }
   })
 }
