@@ -1,10 +1,4 @@
-import ./baseline { estimate }
-import ./helpers { number, numbers }
-
-fn baseline_of(values: Str) -> Baseline {
-  :usable(found) = estimate(numbers(values), 2) else panic("the baseline should be usable")
-  found
-}
+import ./helpers { baseline_of, number }
 
 test "a reading on a control limit is inside it, and the least bit more is outside" {
   // The mean is 10 and the deviation is 0.1. In floats, 10.3 comes out above the upper limit.

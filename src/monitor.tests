@@ -1,11 +1,8 @@
+import ./helpers { good_mold, good_readings_with }
 import ./mold { Stretch }
 
-// A has mean 0 and deviation 1, B has mean 100 and deviation 10, and C has no variation.
-const good = "shot,cavity,value\n2,A,-1\n3,A,0\n4,A,1\n2,B,90\n3,B,100\n4,B,110\n2,C,1\n3,C,1\n"
-
 fn findings_for(more_rows: Str, patterns: [Text] = [], seen: Shot = 4) -> Findings {
-  frozen = mold.freeze(readings.parse(good), Stretch { first: 2, last: 4 }, 2)
-  check(frozen, readings.parse(good + more_rows), rules.rule_set(patterns), seen)
+  check(good_mold(), good_readings_with(more_rows), rules.rule_set(patterns), seen)
 }
 
 fn alarms_of(finding: Finding?) -> List<Text> {
@@ -38,8 +35,13 @@ test "alarms are in the order of their shots, and then of the rules" {
 }
 
 test "a cavity that can't be judged isn't in control" {
-  expect findings_for("5,C,1\n5,new,1\n").map((name, finding) => "{name} {finding.verdict}")
-    == ["A no_later_readings", "B no_later_readings", "C no_baseline", "new no_baseline"]
+  expect findings_for("5,C,1\n5,new,1\n").map((name, finding) => "{name} {finding.verdict}") == [
+    "A no_later_readings",
+    "B no_later_readings",
+    "C no_baseline",
+    "D no_later_readings",
+    "new no_baseline",
+  ]
 }
 
 test "readings that were already seen are counted as earlier, and can't pass or fail a cavity" {

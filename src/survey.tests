@@ -1,15 +1,9 @@
-import ./helpers { number }
-import ./mold { Stretch }
-
-// A and D have mean 0 and deviation 1, B has mean 100 and deviation 10, and C has no variation.
-const good = "shot,cavity,value\n2,A,-1\n3,A,0\n4,A,1\n2,B,90\n3,B,100\n4,B,110\n2,C,1\n3,C,1\n"
-  + "2,D,-1\n3,D,0\n4,D,1\n"
+import ./helpers { good_mold, good_readings_with, number }
 
 fn standings_for(more_rows: Str, lower: Str = "-", upper: Str = "-") -> Standings {
-  frozen = mold.freeze(readings.parse(good), Stretch { first: 2, last: 4 }, 2)
   tolerance = Tolerance { lower: Number.read(lower), upper: Number.read(upper) }
   criteria = Criteria { latest: 2, threshold: number("1"), tolerance }
-  take_stock(frozen, readings.parse(good + more_rows), criteria)
+  take_stock(good_mold(), good_readings_with(more_rows), criteria)
 }
 
 fn recent_of(standing: Standing?) -> Recent {

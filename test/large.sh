@@ -2,6 +2,8 @@
 # Runs each command on half a million readings: 32 cavities, of which one steps up near the end.
 set -eu
 
+. "$(dirname "$0")/helpers.sh"
+
 awk 'BEGIN {
   print "shot,cavity,value"
   for (shot = 1; shot <= 16000; shot++)
@@ -10,43 +12,36 @@ awk 'BEGIN {
         400 + cavity + shot % 3 + (cavity == 17 && shot > 15000 ? 3 : 0)
 }' > readings.csv
 
-"$PROGRAM" freeze readings.csv --from 1 --to 3000 -o base.json > out
+expect_exit 0 freeze readings.csv --from 1 --to 3000 -o base.json
 grep -q '^17  *3000  25.41800  0.00082  *25.41556  *25.42044$' out
 
 # A stretch of all the readings takes in the step, and a third of the readings after it are strays.
-"$PROGRAM" freeze readings.csv --from 1 --to 16000 -o all.json > out 2> err
+expect_exit 0 freeze readings.csv --from 1 --to 16000 -o all.json
 echo "drift: warning: cavity 17 has 333 of 16000 readings beyond its own limits," \
   "the farthest at shot 15002: 25.422" | cmp - err
 
-"$PROGRAM" capability base.json --lower 25.39 --upper 25.45 > out
+expect_exit 0 capability base.json --lower 25.39 --upper 25.45
 grep -q '^17  *3000  12.245  11.429  13.061  11.429$' out
 
-code=0
-"$PROGRAM" check base.json readings.csv > out || code=$?
-test "$code" = 1
+expect_exit 1 check base.json readings.csv
 test "$(grep -c 'in control$' out)" = 31
 grep -q '^17 .* OUT OF CONTROL: 670 alarms, starting at shot 15001$' out
+cp out unsplit
 
 # Its three long runs are still going at shot 15501, and 333 readings from there on are out of limits.
-code=0
-"$PROGRAM" check base.json readings.csv --since 15501 > since || code=$?
-test "$code" = 1
-test "$(grep -c ' 15500  *500  in control$' since)" = 31
-grep -q '^17  *15500  *500  OUT OF CONTROL: 336 alarms, starting at shot 15501$' since
+expect_exit 1 check base.json readings.csv --since 15501
+test "$(grep -c ' 15500  *500  in control$' out)" = 31
+grep -q '^17  *15500  *500  OUT OF CONTROL: 336 alarms, starting at shot 15501$' out
 
 # The same cavity has drifted, whether its window is short or has all of its later readings.
-code=0
-"$PROGRAM" status base.json readings.csv --upper 25.434 > latest || code=$?
-test "$code" = 1
-test "$(grep -c ' 0  steady$' latest)" = 31
-grep -q '^17  *15981-16000  25.42095  *0.00295  *3.62  *5.269  *0  DRIFTED up on its own$' latest
+expect_exit 1 status base.json readings.csv --upper 25.434
+test "$(grep -c ' 0  steady$' out)" = 31
+grep -q '^17  *15981-16000  25.42095  *0.00295  *3.62  *5.269  *0  DRIFTED up on its own$' out
 
-code=0
-"$PROGRAM" status base.json readings.csv --latest 13000 --beyond 0.25 --upper 25.433 > all || code=$?
-test "$code" = 1
-test "$(grep -c 'steady$' all)" = 31
-grep -q '^17  *3001-16000  25.41823  *0.00023  *0.29  .* 0  DRIFTED up on its own$' all
-grep -q '^32  *3001-16000 .* 4333  steady$' all
+expect_exit 1 status base.json readings.csv --latest 13000 --beyond 0.25 --upper 25.433
+test "$(grep -c 'steady$' out)" = 31
+grep -q '^17  *3001-16000  25.41823  *0.00023  *0.29  .* 0  DRIFTED up on its own$' out
+grep -q '^32  *3001-16000 .* 4333  steady$' out
 
 # If a window's readings were all scaled to the longest one's places, this would take many minutes.
 awk 'BEGIN {
@@ -56,10 +51,8 @@ awk 'BEGIN {
   for (shot = 16002; shot <= 300000; shot++) printf "%d,1,25.%03d\n", shot, 401 + shot % 3
 }' > long.csv
 
-code=0
-"$PROGRAM" status base.json long.csv --latest 284000 --upper 25.45 > long || code=$?
-test "$code" = 3
-grep -q '^1  *16001-300000  25.40200 .* 0  steady$' long
+expect_exit 3 status base.json long.csv --latest 284000 --upper 25.45
+grep -q '^1  *16001-300000  25.40200 .* 0  steady$' out
 
 # The same readings, in a file for each of 400 shifts, get the same report.
 awk -F, 'NR == 1 { header = $0; next }
@@ -67,7 +60,5 @@ awk -F, 'NR == 1 { header = $0; next }
   file != current { close(current); current = file; print header > file }
   { print > file }' readings.csv
 
-code=0
-"$PROGRAM" check base.json shift-*.csv > split || code=$?
-test "$code" = 1
-cmp out split
+expect_exit 1 check base.json shift-*.csv
+cmp out unsplit
