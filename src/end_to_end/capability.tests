@@ -1,6 +1,6 @@
 // The indices that `capability` prints, and the tolerances that it refuses.
 import server/scenarios { CommandResult, run_command, write_file }
-import ./fixtures { freeze_good, good, with_tool }
+import ./fixtures { freeze_good, good, with_mixed_mold, with_tool }
 
 test "capability prints each cavity's indices" with scenarios {
   with_tool(() => {
@@ -31,6 +31,24 @@ test "capability takes a single limit, and has no index for a flat cavity" with 
         A              3   -  40.000    -  40.000
         B              3   -   4.426    -   4.426
         C              3   -       -    -       -  baseline has no variation
+
+        """,
+    }
+  })
+}
+
+test "a negative index is rounded down too, and each unusable baseline says why" with scenarios {
+  with_mixed_mold(() => {
+    expect run_command("capability base --lower 9.5 --upper 10.1") == CommandResult {
+      exit_code: 3,
+      stdout: """
+        Baseline: shots 1 to 3. Tolerance: at least 9.5, at most 10.1
+
+        cavity  readings     Cp    Cpl     Cpu     Cpk
+        A              3  1.000  1.666   0.333   0.333
+        B              3  0.500  1.166  -0.167  -0.167
+        C              3      -      -       -       -  baseline has no variation
+        D              2      -      -       -       -  baseline too short: needs 3 readings
 
         """,
     }

@@ -75,6 +75,20 @@ pub fn with_monday(scene: fn()) {
   })
 }
 
+// Freezes `base` from mixed.csv. A has mean 10 and deviation 0.1, and B mean 10.2 and deviation
+// 0.2, but C has no variation and D is too short.
+pub fn with_mixed_mold(scene: fn()) {
+  with_tool(() => {
+    write_rows(
+      "mixed.csv",
+      "1,A,9.9\n2,A,10.0\n3,A,10.1\n1,B,10.0\n2,B,10.2\n3,B,10.4\n"
+        + "1,C,10.0\n2,C,10.00\n3,C,10\n1,D,10.1\n2,D,10.2\n",
+    )
+    _ = run_command("freeze mixed.csv --from 1 --to 3 --min-readings 3 -o base")
+    scene()
+  })
+}
+
 // A file that an earlier version froze. A has mean 10 and B has mean 20, each with deviation 1.
 pub const old_baseline = `{"stretch": {"first": 1, "last": 3}, "min_readings": 3, "cavities": {`
   + `"A": {"count": 3, "places": 1, "baseline": {"usable": {"mean": "300/30", "variance": "1800/1800"}}},`

@@ -2,7 +2,9 @@
 import server/scenarios {
   CommandResult, check_all_or_nothing, check_concurrent, read_file, run_command, write_file,
 }
-import ./fixtures { freeze_good, good, good_table, refusal, with_shifts, with_tool, write_rows }
+import ./fixtures {
+  freeze_good, good, good_table, refusal, with_mixed_mold, with_shifts, with_tool, write_rows,
+}
 
 test "freeze saves the baselines, and show prints them again" with scenarios {
   with_tool(() => {
@@ -44,6 +46,31 @@ test "freeze never replaces a baseline, or its own input" with scenarios {
     expect run_command("freeze good.csv --from 2 --to 3 --min-readings 2 -o {out}")
       == refusal("{out} already exists, and a baseline never replaces a file")
     expect read_file(out) == before
+  })
+}
+
+test "a refused freeze doesn't replace a baseline that has unusable cavities" with scenarios {
+  with_mixed_mold(() => {
+    expected = CommandResult {
+      exit_code: 3,
+      stdout: """
+        Baseline: shots 1 to 3
+
+        cavity  readings    mean     sd  lower limit  upper limit
+        A              3  10.000  0.100        9.700       10.300
+        B              3  10.200  0.200        9.600       10.800
+        C              3       -      -            -            -  baseline has no variation
+        D              2       -      -            -            -  baseline too short: needs 3 readings
+
+        """,
+    }
+
+    expect run_command("freeze mixed.csv --from 1 --to 3 --min-readings 3 -o b.json") == expected
+    saved = read_file("b.json")
+    expect run_command("freeze mixed.csv --from 1 --to 2 --min-readings 2 -o b.json")
+      == refusal("b.json already exists, and a baseline never replaces a file")
+    expect run_command("show b.json") == expected
+    expect read_file("b.json") == saved
   })
 }
 
