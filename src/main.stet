@@ -6,14 +6,14 @@ import system
 import ./baseline { MinReadings }
 import ./capability { Tolerance }
 import ./mold { Mold, Stretch }
-import ./monitor { Findings }
+import ./check { Findings }
 import ./moves { Threshold }
 import ./number { Number }
 import ./readings { Measured, Shot }
 import ./report
 import ./rules
 import ./strays
-import ./survey { Criteria, Standings }
+import ./status { Criteria, Standings }
 
 // No command changes or removes a file, so a baseline stays as it was frozen.
 claim never uses files except [files.read, io.save_new]
@@ -78,11 +78,12 @@ StatusOptions is cli.Cli {
   latest as "--latest N", beyond as "--beyond K", lower as "--lower LIMIT", upper as "--upper LIMIT"
 }
 
-table Status | exit_code: u8 {
-  fine       | 0
-  alarm      | 1
-  failed     | 2
-  incomplete | 3
+// How a command ended.
+table Outcome | exit_code: u8 {
+  fine        | 0
+  alarm       | 1
+  failed      | 2
+  incomplete  | 3
 }
 
 // A failure, in words for the user.
@@ -157,14 +158,14 @@ fn print(text: Str) {
   }
 }
 
-fn baseline_status(frozen: Mold) -> Status {
+fn baseline_outcome(frozen: Mold) -> Outcome {
   claim (result.exit_code == 0)
     == every _, cavity in frozen.cavities { cavity.baseline is :usable(_) }
 
   if frozen.usable_count() == frozen.cavities.size { :fine } else { :incomplete }
 }
 
-fn drift_status(findings: Findings) -> Status {
+fn check_outcome(findings: Findings) -> Outcome {
   claim (result.exit_code == 0) == every _, finding in findings { finding.verdict is :in_control }
   claim (result.exit_code == 1)
     == any _, finding in findings { finding.verdict is :out_of_control(_) }
@@ -173,7 +174,7 @@ fn drift_status(findings: Findings) -> Status {
   if findings.all((_, finding) => finding.verdict is :in_control) { :fine } else { :incomplete }
 }
 
-fn survey_status(standings: Standings) -> Status {
+fn status_outcome(standings: Standings) -> Outcome {
   claim (result.exit_code == 0) == every _, standing in standings {
     standing.verdict is :judged(recent) and recent.drift is none and standing.scrap.is_empty()
   }
@@ -191,7 +192,7 @@ fn survey_status(standings: Standings) -> Status {
   if standings.all((_, each) => each.verdict is :judged(_)) { :fine } else { :incomplete }
 }
 
-fn freeze(files: Files, options: FreezeOptions) -> Status {
+fn run_freeze(files: Files, options: FreezeOptions) -> Outcome {
   // What's saved is the baseline of these readings over the chosen stretch, under the chosen name.
   claim before io.save_new(path, saved) {
     path == options.out.path()
@@ -230,7 +231,7 @@ fn freeze(files: Files, options: FreezeOptions) -> Status {
 
   save_baselines(options.out, frozen)
   warn_of_strays(frozen, measured)
-  show(frozen)
+  run_show(frozen)
 }
 
 fn warn_of_strays(frozen: Mold, measured: Measured) {
@@ -244,9 +245,9 @@ fn warn_of_strays(frozen: Mold, measured: Measured) {
   }
 }
 
-fn show(frozen: Mold) -> Status {
+fn run_show(frozen: Mold) -> Outcome {
   print(report.baselines(frozen))
-  baseline_status(frozen)
+  baseline_outcome(frozen)
 }
 
 // The last shot that `check` doesn't judge.
@@ -277,7 +278,7 @@ pub proof fn the_first_later_shot_changes_nothing(stretch: Stretch, first: Shot)
     and given == plain
 }
 
-fn check(frozen: Mold, files: Files, options: CheckOptions) -> Status {
+fn run_check(frozen: Mold, files: Files, options: CheckOptions) -> Outcome {
   // The report and the exit code are those of these readings' verdicts, under the user's rules and
   // from their shot on.
   claim if succeeds {
@@ -289,9 +290,13 @@ fn check(frozen: Mold, files: Files, options: CheckOptions) -> Status {
       and stretch == frozen.stretch
       and since == options.since
       and last print(text) returned _
-      and text
-        == report.drift(frozen, monitor.check(frozen, measured, chosen, seen), patterns, since)
-      and result == drift_status(monitor.check(frozen, measured, chosen, seen))
+      and text == report.for_check(
+        frozen,
+        check.judge_mold(frozen, measured, chosen, seen),
+        patterns,
+        since,
+      )
+      and result == check_outcome(check.judge_mold(frozen, measured, chosen, seen))
   }
 
   // Whatever the rules are, a mold isn't passed with a cavity unmeasured or a reading out of
@@ -299,59 +304,59 @@ fn check(frozen: Mold, files: Files, options: CheckOptions) -> Status {
   claim if succeeds and result.exit_code == 0 {
     last load_readings returned measured
       and last last_seen returned seen
-      and monitor.all_within_limits(frozen, measured, seen)
+      and check.all_within_limits(frozen, measured, seen)
   }
 
   chosen = rules.rule_set(options.patterns) catch e { fail Problem { message: "{e}" } }
   seen = last_seen(frozen.stretch, options.since)
-  findings = monitor.check(frozen, load_readings(files), chosen, seen)
-  print(report.drift(frozen, findings, options.patterns, options.since))
-  drift_status(findings)
+  findings = check.judge_mold(frozen, load_readings(files), chosen, seen)
+  print(report.for_check(frozen, findings, options.patterns, options.since))
+  check_outcome(findings)
 }
 
-fn show_capability(frozen: Mold, options: ToleranceOptions) -> Status {
+fn run_capability(frozen: Mold, options: ToleranceOptions) -> Outcome {
   print(report.capabilities(frozen, Tolerance { lower: options.lower, upper: options.upper }))
-  baseline_status(frozen)
+  baseline_outcome(frozen)
 }
 
-fn show_status(frozen: Mold, files: Files, options: StatusOptions) -> Status {
+fn run_status(frozen: Mold, files: Files, options: StatusOptions) -> Outcome {
   // The report and the exit code are those of these readings, under the user's options.
   claim if succeeds {
     last load_readings(source) returned measured
       and source == files
-      and last survey.take_stock(used, surveyed, criteria) returned standings
+      and last status.judge_mold(used, judged, criteria) returned standings
       and identical(used, frozen)
-      and identical(surveyed, measured)
+      and identical(judged, measured)
       and criteria.latest == options.latest
       and criteria.threshold == options.beyond
       and criteria.tolerance == Tolerance { lower: options.lower, upper: options.upper }
       and last print(text) returned _
-      and text == report.status(frozen, standings, criteria)
-      and result == survey_status(standings)
+      and text == report.for_status(frozen, standings, criteria)
+      and result == status_outcome(standings)
   }
 
   tolerance = Tolerance { lower: options.lower, upper: options.upper }
   criteria = Criteria { latest: options.latest, threshold: options.beyond, tolerance }
-  standings = survey.take_stock(frozen, load_readings(files), criteria)
-  print(report.status(frozen, standings, criteria))
-  survey_status(standings)
+  standings = status.judge_mold(frozen, load_readings(files), criteria)
+  print(report.for_status(frozen, standings, criteria))
+  status_outcome(standings)
 }
 
-fn run(command: Command) -> Status {
+fn run(command: Command) -> Outcome {
   match command {
-    :freeze(files, options) => freeze(files, options)
-    :show(file) => show(load_baselines(file))
-    :check(saved, files, options) => check(load_baselines(saved), files, options)
-    :capability(file, options) => show_capability(load_baselines(file), options)
-    :status(saved, files, options) => show_status(load_baselines(saved), files, options)
+    :freeze(files, options) => run_freeze(files, options)
+    :show(file) => run_show(load_baselines(file))
+    :check(saved, files, options) => run_check(load_baselines(saved), files, options)
+    :capability(file, options) => run_capability(load_baselines(file), options)
+    :status(saved, files, options) => run_status(load_baselines(saved), files, options)
   }
 }
 
 fn main() -> u8 {
   command = cli.read<Command>("drift") catch e { return cli.report(e) }
-  status = run(command) catch e {
-    return io.report(Status.failed.exit_code, "drift: {system.unquoted_line(e.message)}")
+  outcome = run(command) catch e {
+    return io.report(Outcome.failed.exit_code, "drift: {system.unquoted_line(e.message)}")
   }
 
-  status.exit_code
+  outcome.exit_code
 }

@@ -8,12 +8,12 @@ import ./fraction { Fraction }
 import ./limits { control_limit }
 import ./line { Line }
 import ./mold { Cavity, Mold }
-import ./monitor { Finding, Findings }
+import ./check { Finding, Findings }
 import ./number { Number }
 import ./readings { Reading, Shot }
 import ./rules
 import ./strays { Strays }
-import ./survey { Criteria, Recent, Standing, Standings }
+import ./status { Criteria, Recent, Standing, Standings }
 
 // Statistics are printed with this many more decimal places than the baseline's readings have.
 const extra_places = 2
@@ -102,7 +102,7 @@ fn number_table(rows: [List<Text>]) -> Text {
 }
 
 // Every alarm, and then a line for each cavity, which comes last so that it stays on the screen.
-pub fn drift(frozen: Mold, findings: Findings, patterns: [Text], since: Shot?) -> Text {
+pub fn for_check(frozen: Mold, findings: Findings, patterns: [Text], since: Shot?) -> Text {
   judged = since.map(first => "shots from {first} on") else "later shots"
   var text = "{heading(frozen)}. Only {judged} are judged.\n{rules_line(patterns)}\n\n"
   var rows: List<List<Text>> = [["cavity", "earlier", "later", "verdict"]]
@@ -167,7 +167,7 @@ fn no_baseline_words(frozen: Mold, name: Str) -> Text {
 }
 
 // All the scrap, and then a line for each cavity, which comes last so that it stays on the screen.
-pub fn status(frozen: Mold, standings: Standings, criteria: Criteria) -> Text {
+pub fn for_status(frozen: Mold, standings: Standings, criteria: Criteria) -> Text {
   var text = "{heading_with(frozen, criteria.tolerance)}\n\n"
   for name, standing in standings {
     if standing.scrap.is_empty() { continue }
@@ -175,14 +175,14 @@ pub fn status(frozen: Mold, standings: Standings, criteria: Criteria) -> Text {
     text.add("{reading_lines(standing.scrap)}\n")
   }
 
-  mold_move = survey.mold_move(standings)
+  mold_move = status.mold_move(standings)
   text.add("Latest {criteria.latest} readings, threshold {criteria.threshold} sd. ")
   text.add("Whole mold moved: {mold_move_words(frozen, standings, mold_move)}\n\n")
 
   var rows: List<List<Text>> = [
     ["cavity", "shots", "mean", "moved", "in sd", "Cpk", "out", "verdict"],
   ]
-  for name in survey.ranking(standings) {
+  for name in status.ranking(standings) {
     standing = standings.get(name) else panic("only a cavity with a standing is ranked")
     out = if criteria.tolerance.has_limit() { "{standing.scrap.size}" } else { "-" }
     verdict = standing_words(frozen, name, standing, criteria, mold_move)

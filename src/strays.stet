@@ -4,7 +4,7 @@ import ./baseline { Baseline, most_places }
 import ./fraction { Fraction, Ratio }
 import ./limits { control_limit }
 import ./mold { Mold }
-import ./monitor { is_inside }
+import ./check { is_inside }
 import ./readings { Measured, Reading, readings_for }
 
 // `count` of the cavity's `total` readings in the stretch are strays.

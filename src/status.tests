@@ -3,7 +3,7 @@ import ./helpers { good_mold, good_readings_with, number }
 fn standings_for(more_rows: Str, lower: Str = "-", upper: Str = "-") -> Standings {
   tolerance = Tolerance { lower: Number.read(lower), upper: Number.read(upper) }
   criteria = Criteria { latest: 2, threshold: number("1"), tolerance }
-  take_stock(good_mold(), good_readings_with(more_rows), criteria)
+  judge_mold(good_mold(), good_readings_with(more_rows), criteria)
 }
 
 fn recent_of(standing: Standing?) -> Recent {

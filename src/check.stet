@@ -1,4 +1,4 @@
-// Gives each cavity of a mold its verdict on the readings that came after the baseline.
+// The `check` command: gives each cavity its verdict on the readings that came after the baseline.
 import ./alarms { Alarm, completes }
 import ./baseline { Baseline }
 import ./limits { control_limit }
@@ -50,7 +50,7 @@ pub spec fn has_control_rules(chosen: [Rule]) -> Bool {
   chosen.has(control_rule(:above)) and chosen.has(control_rule(:below))
 }
 
-proof fn one_stray_reading_is_a_pattern(
+proof fn one_reading_beyond_a_limit_is_a_pattern(
   chosen: [Rule],
   baseline: Baseline,
   series: [Reading],
@@ -87,14 +87,15 @@ pub proof fn no_pattern_falls_between_two_checks(
 
 // Covers the baseline's cavities, and then any that only the readings have. `seen` is the last shot
 // that's old news.
-pub fn check(frozen: Mold, measured: Measured, chosen: [Rule], seen: Shot) -> Findings {
+pub fn judge_mold(frozen: Mold, measured: Measured, chosen: [Rule], seen: Shot) -> Findings {
   require seen >= frozen.stretch.last
   claim every name, series in measured {
-    result.get(name) == judge(frozen, name, series, chosen, seen)
+    result.get(name) == judge_cavity(frozen, name, series, chosen, seen)
   }
 
   claim every name, _ in frozen.cavities {
-    measured.has(name) or result.get(name) == judge(frozen, name, Series.empty(), chosen, seen)
+    measured.has(name)
+      or result.get(name) == judge_cavity(frozen, name, Series.empty(), chosen, seen)
   }
 
   claim every name, _ in result { measured.has(name) or frozen.cavities.has(name) }
@@ -108,14 +109,23 @@ pub fn check(frozen: Mold, measured: Measured, chosen: [Rule], seen: Shot) -> Fi
 
   var findings = Findings()
   for name, _ in frozen.cavities {
-    findings[name] = judge(frozen, name, Series.empty(), chosen, seen)
+    findings[name] = judge_cavity(frozen, name, Series.empty(), chosen, seen)
   }
 
-  for name, series in measured { findings[name] = judge(frozen, name, series, chosen, seen) }
+  for name, series in measured {
+    findings[name] = judge_cavity(frozen, name, series, chosen, seen)
+  }
+
   findings
 }
 
-pub fn judge(frozen: Mold, cavity: Str, series: Series, chosen: [Rule], seen: Shot) -> Finding {
+pub fn judge_cavity(
+  frozen: Mold,
+  cavity: Str,
+  series: Series,
+  chosen: [Rule],
+  seen: Shot,
+) -> Finding {
   require seen >= frozen.stretch.last
 
   spec watched = series.readings.filter(reading => reading.shot > frozen.stretch.last)
@@ -187,7 +197,7 @@ fn apply_rules(
   prove if has_control_rules(chosen) and raised.is_empty() {
     every reading in series.readings { reading.shot <= seen or is_inside(baseline, reading) }
   } by {
-    one_stray_reading_is_a_pattern(chosen, baseline, series.readings, seen)
+    one_reading_beyond_a_limit_is_a_pattern(chosen, baseline, series.readings, seen)
   }
 
   if raised.is_empty() { return :in_control }

@@ -1,10 +1,10 @@
-// Says where each cavity of a mold stands now, going by its latest readings.
+// The `status` command: says where each cavity stands now, going by its latest readings.
 import ./baseline { Baseline, MinReadings, average, estimate, mean_of, most_places, varies }
 import ./capability { Tolerance, indices }
 import ./fraction { Fraction }
 import ./limits { Side }
 import ./mold { Mold }
-import ./monitor
+import ./check
 import ./moves { Move, Threshold, median, passes }
 import ./number { Number }
 import ./readings { Measured, Reading, Series, Shot }
@@ -27,28 +27,31 @@ pub data Standing { verdict: Verdict, scrap: List<Reading> }
 pub type Standings = Map<Text, Standing>
 
 // Covers the baseline's cavities, and then any that only the readings have.
-pub fn take_stock(frozen: Mold, measured: Measured, criteria: Criteria) -> Standings {
+pub fn judge_mold(frozen: Mold, measured: Measured, criteria: Criteria) -> Standings {
   // A cavity's standing comes from its own readings, and no other's.
   claim every name, series in measured {
-    result.get(name) == standing(frozen, name, series, criteria)
+    result.get(name) == judge_cavity(frozen, name, series, criteria)
   }
 
   claim every name, _ in frozen.cavities {
-    measured.has(name) or result.get(name) == standing(frozen, name, Series.empty(), criteria)
+    measured.has(name) or result.get(name) == judge_cavity(frozen, name, Series.empty(), criteria)
   }
 
   claim every name, _ in result { measured.has(name) or frozen.cavities.has(name) }
 
   var standings = Standings()
   for name, _ in frozen.cavities {
-    standings[name] = standing(frozen, name, Series.empty(), criteria)
+    standings[name] = judge_cavity(frozen, name, Series.empty(), criteria)
   }
 
-  for name, series in measured { standings[name] = standing(frozen, name, series, criteria) }
+  for name, series in measured {
+    standings[name] = judge_cavity(frozen, name, series, criteria)
+  }
+
   standings
 }
 
-pub fn standing(frozen: Mold, cavity: Str, series: Series, criteria: Criteria) -> Standing {
+pub fn judge_cavity(frozen: Mold, cavity: Str, series: Series, criteria: Criteria) -> Standing {
   spec after = series.readings.filter(reading => reading.shot > frozen.stretch.last)
   claim if frozen.cavities.get(cavity) is some(known) and known.baseline is :usable(baseline) {
     match result.verdict {
@@ -142,8 +145,8 @@ pub proof fn check_gives_the_same_reasons(
   criteria: Criteria,
   chosen: [Rule],
 ) {
-  claim if standing(frozen, cavity, series, criteria) returns ours {
-    if monitor.judge(frozen, cavity, series, chosen, frozen.stretch.last) returns theirs {
+  claim if judge_cavity(frozen, cavity, series, criteria) returns ours {
+    if check.judge_cavity(frozen, cavity, series, chosen, frozen.stretch.last) returns theirs {
       (ours.verdict is :no_baseline) == (theirs.verdict is :no_baseline)
         and (ours.verdict is :no_later_readings) == (theirs.verdict is :no_later_readings)
     }

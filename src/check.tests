@@ -2,7 +2,7 @@ import ./helpers { good_mold, good_readings_with }
 import ./mold { Stretch }
 
 fn findings_for(more_rows: Str, patterns: [Text] = [], seen: Shot = 4) -> Findings {
-  check(good_mold(), good_readings_with(more_rows), rules.rule_set(patterns), seen)
+  judge_mold(good_mold(), good_readings_with(more_rows), rules.rule_set(patterns), seen)
 }
 
 fn alarms_of(finding: Finding?) -> List<Text> {
@@ -141,7 +141,7 @@ test "alarms match a plain model" (
   measured = readings.parse(text)
   saved = mold.freeze(measured, Stretch { first: 0, last: base.size - 1 }, 3).encode()
   chosen = rules.rule_set([pattern.words()])
-  finding = check(mold.decode(saved), measured, chosen, base.size - 1 + stale).get("A")
+  finding = judge_mold(mold.decode(saved), measured, chosen, base.size - 1 + stale).get("A")
     else panic("A was measured")
 
   var patterns: List<Pattern> = [:zone(1, 0, true, 3), :zone(1, 0, false, 3)]
