@@ -11,8 +11,8 @@ pub data Baseline { mean: Fraction, variance: Fraction } where variance.sign() >
 
 pub type Estimate = usable(Baseline) | too_short | no_variation
 
-// It takes two readings to have a deviation at all.
-pub type MinReadings = Int where it >= 2, "must be 2 or more"
+// How many readings to estimate from. It takes two to have a deviation at all.
+pub type SampleSize = Int where it >= 2, "must be 2 or more"
 
 // A value as a whole number of 10^-places, where `places` is at least the value's own.
 pub spec fn units_of(value: Number, places: Int) -> Int {
@@ -54,7 +54,7 @@ pub fn most_places(values: [Number]) -> Size {
   most
 }
 
-pub fn estimate(values: [Number], min_readings: MinReadings) -> Estimate {
+pub fn estimate(values: [Number], min_readings: SampleSize) -> Estimate {
   claim (result is :too_short) == (values.size < min_readings)
   claim (result is :usable(_)) == (values.size >= min_readings and varies(values))
   claim if result is :usable(baseline) {

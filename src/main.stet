@@ -3,7 +3,7 @@ import big { Integer }
 import cli
 import io
 import system
-import ./baseline { MinReadings }
+import ./baseline { SampleSize }
 import ./capability { Tolerance }
 import ./mold { Mold, Stretch }
 import ./check { Findings }
@@ -32,10 +32,10 @@ type Files = List<cli.FileOrDash>
   where it.size > 0, it.count(file => file.file() is none) <= 1, "can have - only once"
 
 data FreezeOptions {
-  first: Shot,                     // the first shot of good production
-  last: Shot,                      // the last shot of good production
-  out: cli.File,                   // the new file to keep the baselines in
-  min_readings: MinReadings = 20,  // the fewest readings that make a baseline
+  first: Shot,                    // the first shot of good production
+  last: Shot,                     // the last shot of good production
+  out: cli.File,                  // the new file to keep the baselines in
+  min_readings: SampleSize = 20,  // the fewest readings that make a baseline
 } where first <= last, "--from is after --to"
 
 data CheckOptions {
@@ -56,7 +56,7 @@ data ToleranceOptions {
 const one_deviation = Number { units: Integer.from_int(1), places: 0 }
 
 data StatusOptions {
-  latest: MinReadings = 20,           // how many of a cavity's last readings to judge it by
+  latest: SampleSize = 20,            // how many of a cavity's last readings to judge it by
   beyond: Threshold = one_deviation,  // how many frozen deviations their mean may move
   lower: Number?,                     // the part's lower tolerance limit
   upper: Number?,                     // the part's upper tolerance limit

@@ -1,7 +1,7 @@
 // The frozen baselines of a whole mold, and the file that keeps them.
 import crc
 import json { Json }
-import ./baseline { Estimate, MinReadings, estimate, most_places }
+import ./baseline { Estimate, SampleSize, estimate, most_places }
 import ./number { Number }
 import ./readings { Measured, Reading, Shot }
 
@@ -15,7 +15,7 @@ pub data Cavity { count: Size, places: Size, baseline: Estimate }
 // `checksum` is none only in a file that was frozen before there were checksums.
 pub data Mold {
   stretch: Stretch,
-  min_readings: MinReadings,
+  min_readings: SampleSize,
   cavities: Map<Text, Cavity>,
   checksum: Text? = none,
 } where cavities.size > 0, "it has no cavities"
@@ -58,7 +58,7 @@ pub spec fn Cavity.is_consistent_with(self, min_readings: Int) -> Bool {
     and if @baseline is :usable(baseline) { baseline.has_scale_of(@count, @places) }
 }
 
-fn Cavity.is_consistent(self, min_readings: MinReadings) -> Bool {
+fn Cavity.is_consistent(self, min_readings: SampleSize) -> Bool {
   claim result == @is_consistent_with(min_readings)
 
   match @baseline {
@@ -84,7 +84,7 @@ pub fn Stretch.values(self, readings: [Reading]) -> List<Number> {
   readings.filter(each => @first <= each.shot <= @last).map(each => each.value)
 }
 
-pub fn freeze_cavity(readings: [Reading], stretch: Stretch, min_readings: MinReadings) -> Cavity {
+pub fn freeze_cavity(readings: [Reading], stretch: Stretch, min_readings: SampleSize) -> Cavity {
   claim result.baseline == estimate(stretch.values(readings), min_readings)
   claim result.count == stretch.values(readings).size
   claim result.places == most_places(stretch.values(readings))
@@ -105,7 +105,7 @@ pub proof fn new_readings_never_move_a_baseline(
   new: [Reading],
   after: [Reading],
   stretch: Stretch,
-  min_readings: MinReadings,
+  min_readings: SampleSize,
 ) {
   require after == before + new, every reading in new { reading.shot > stretch.last }
   claim if freeze_cavity(before, stretch, min_readings) returns was {
@@ -113,7 +113,7 @@ pub proof fn new_readings_never_move_a_baseline(
   }
 }
 
-pub fn freeze(measured: Measured, stretch: Stretch, min_readings: MinReadings) -> Mold {
+pub fn freeze(measured: Measured, stretch: Stretch, min_readings: SampleSize) -> Mold {
   // Every cavity is frozen, and from its own readings.
   claim if succeeds {
     result.stretch == stretch and every name, series in measured {

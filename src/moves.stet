@@ -152,7 +152,7 @@ pub spec fn has_majority(amount: Fraction, amounts: [Fraction]) -> Bool {
 
 // Of an even count, it's whichever of the middle two is nearer zero, or zero if they go opposite
 // ways. Their mean would let half of the amounts speak for them all.
-pub fn median(amounts: [Fraction]) -> Fraction {
+pub fn middle_toward_zero(amounts: [Fraction]) -> Fraction {
   spec order = ascending(amounts)
   spec half = amounts.size / 2
   require amounts.size > 0

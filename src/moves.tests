@@ -42,7 +42,7 @@ test "a move is with the mold up to its threshold, and up to half its size" {
   expect move(amount, variance: "4").is_with(number(mold_move).fraction(), number("0.5")) == is_with
 }
 
-test "a median is the middle amount, or as near zero as the middle two allow" {
+test "an odd count has one middle, and an even one is as near zero as its middle two allow" {
   (amounts, middle) = each(
     ("9 -1 0.50", "0.5"),
     ("9 -1 2 0.5", "0.5"),
@@ -51,6 +51,6 @@ test "a median is the middle amount, or as near zero as the middle two allow" {
     ("-2 0 -2 0", "0"),
     ("1.0 7 1 1.00", "1"),
   )
-  found = median(numbers(amounts).map(amount => amount.fraction()))
+  found = middle_toward_zero(numbers(amounts).map(amount => amount.fraction()))
   expect found.compare(number(middle).fraction()) == 0
 }

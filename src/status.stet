@@ -1,11 +1,11 @@
 // The `status` command: says where each cavity stands now, going by its latest readings.
-import ./baseline { Baseline, MinReadings, average, estimate, mean_of, most_places, varies }
+import ./baseline { Baseline, SampleSize, average, estimate, mean_of, most_places, varies }
 import ./capability { Tolerance, indices }
 import ./fraction { Fraction }
 import ./limits { Side }
 import ./mold { Mold }
 import ./check
-import ./moves { Move, Threshold, median, passes }
+import ./moves { Move, Threshold, middle_toward_zero, passes }
 import ./number { Number }
 import ./readings { Measured, Reading, Series, Shot }
 import ./rules { Rule }
@@ -14,7 +14,7 @@ import ./rules { Rule }
 const fewest_for_mold_move = 3
 
 // `latest` is how many readings make a cavity's window.
-pub data Criteria { latest: MinReadings, threshold: Threshold, tolerance: Tolerance }
+pub data Criteria { latest: SampleSize, threshold: Threshold, tolerance: Tolerance }
 
 // What a cavity's window shows. `drift` is none if it's steady.
 pub data Recent { first: Shot, last: Shot, mean: Fraction, move: Move, drift: Side?, cpk: Number? }
@@ -157,13 +157,13 @@ pub fn Standing.recent(self) -> read Recent? {
   if @verdict is :judged(recent) { recent } else { none }
 }
 
-// The median of the judged cavities' moves, or none if there are too few of them.
+// The middle one of the judged cavities' moves, or none if there are too few of them.
 pub fn mold_move(standings: Standings) -> Fraction? {
   spec judged = standings.filter_map((_, each) => {
     if each.verdict is :judged(recent) { recent.move.amount } else { none }
   })
 
-  claim result == if judged.size < 3 { none } else { median(judged) }
+  claim result == if judged.size < 3 { none } else { middle_toward_zero(judged) }
 
   // The mold is never said to have moved further than most of its judged cavities have.
   claim if result is some(amount) and moves.comparisons_return(judged) {
@@ -173,7 +173,7 @@ pub fn mold_move(standings: Standings) -> Fraction? {
   tested claim if result is some(amount) { moves.has_majority(amount, judged) }
 
   amounts = standings.filter_map((_, each) => each.recent()?.move.amount)
-  if amounts.size < fewest_for_mold_move { none } else { median(amounts) }
+  if amounts.size < fewest_for_mold_move { none } else { middle_toward_zero(amounts) }
 }
 
 // The cavities' names, from the largest move in deviations to the smallest, and then the unjudged.

@@ -31,14 +31,14 @@ test "a printed limit is in control, and the next number out raises an alarm" (
     write_rows("good.csv", "1,A,{a}\n2,A,{b}.0\n3,A,0.5\n")
     row = run_command(freeze_good).stdout.lines()[3].words().list()
     limit = number(row[if is_upper { 5 } else { 4 }])
-    stray = limit.step(if is_upper { 1 } else { -1 })
+    outside = limit.step(if is_upper { 1 } else { -1 })
     rule = if is_upper { "above mean + 3 sd" } else { "below mean - 3 sd" }
 
     expect check_rows("4,A,{limit}\n").exit_code == 0
-    result = check_rows("4,A,{stray}\n")
+    result = check_rows("4,A,{outside}\n")
     expect result.exit_code == 1
     expect result.stdout.contains(
-      "ALARM cavity A, shot 4: 1 reading {rule} ({limit})\n  shot 4: {stray}\n"
+      "ALARM cavity A, shot 4: 1 reading {rule} ({limit})\n  shot 4: {outside}\n"
     )
   })
 }
