@@ -1,6 +1,7 @@
 // The `check` command: gives each cavity its verdict on the readings that came after the baseline.
 import ./alarms { Alarm, completes }
 import ./baseline { Baseline }
+import ./judging { Reason, Reference, obstacle, readiness }
 import ./limits { control_limit }
 import ./mold { Mold }
 import ./readings { Measured, Reading, Series, Shot }
@@ -8,9 +9,8 @@ import ./rules { Rule, control_rule }
 
 pub type Verdict =
   | in_control
-  | out_of_control(alarms: List<Alarm>)  // in the order that they were raised
-  | no_baseline
-  | no_later_readings
+  | out_of_control(reference: Reference, alarms: List<Alarm>)  // in the order that they were raised
+  | not_judged(reason: Reason)
 
 // `later` counts the cavity's readings that are new, and `earlier` the rest.
 pub data Finding { earlier: Size, later: Size, verdict: Verdict }
@@ -130,14 +130,18 @@ pub fn judge_cavity(
 
   spec watched = series.readings.filter(reading => reading.shot > frozen.stretch.last)
   spec judged = series.readings.filter(reading => reading.shot > seen)
-  claim if frozen.cavities.get(cavity) is some(known) and known.baseline is :usable(baseline) {
-    (result.verdict is :out_of_control(_)) == has_pattern(chosen, baseline, watched, seen)
-      and (result.verdict is :no_later_readings) == (judged.size == 0)
-      and result.verdict is not :no_baseline
-      and result.verdict
-        == apply_rules(cavity, baseline, series.after(frozen.stretch.last), chosen, seen)
+  claim if obstacle(frozen, cavity, judged.size, 1) is some(reason) {
+    result.verdict == :not_judged(reason)
   } else {
-    result.verdict is :no_baseline
+    result.verdict is not :not_judged(_)
+  }
+
+  claim if frozen.cavities.get(cavity) is some(known) and known.baseline is :usable(baseline) {
+    own = Reference { baseline, places: known.places }
+    (result.verdict is :out_of_control(_, _)) == has_pattern(chosen, baseline, watched, seen)
+      and if judged.size > 0 {
+        result.verdict == apply_rules(cavity, own, series.after(frozen.stretch.last), chosen, seen)
+      }
   }
 
   // A cavity is never passed without having been looked at.
@@ -151,42 +155,45 @@ pub fn judge_cavity(
 
   claim result.later == judged.size and result.earlier + result.later == series.readings.size
 
-  verdict = if frozen.cavities.get(cavity) is some(known) and known.baseline is :usable(baseline) {
+  earlier = series.count_through(seen)
+  later = series.readings.size - earlier
+  verdict: Verdict = match readiness(frozen, cavity, later, needed: 1) {
     // Old readings stay in, or a pattern that's split between two mornings would be seen on
     // neither.
-    apply_rules(cavity, baseline, series.after(frozen.stretch.last), chosen, seen)
-  } else {
-    Verdict.no_baseline
+    :ready(reference) =>
+      apply_rules(cavity, reference, series.after(frozen.stretch.last), chosen, seen)
+    :not_ready(reason) => :not_judged(reason)
   }
 
-  earlier = series.count_through(seen)
-  Finding { earlier, later: series.readings.size - earlier, verdict }
+  Finding { earlier, later, verdict }
 }
 
 fn apply_rules(
   cavity: Str,
-  baseline: Baseline,
+  reference: Reference,
   series: Series,
   chosen: [Rule],
   seen: Shot,
 ) -> Verdict {
-  spec has_news = any reading in series.readings { reading.shot > seen }
-  claim (result is :out_of_control(_)) == has_pattern(chosen, baseline, series.readings, seen)
-  claim if result is :in_control { has_news }
-  claim (result is :no_later_readings) == (not has_news) and result is not :no_baseline
+  spec is_alarmed = has_pattern(chosen, reference.baseline, series.readings, seen)
+  claim (result is :out_of_control(_, _)) == is_alarmed
+  claim (result is :in_control) == not is_alarmed
   claim if result is :in_control and has_control_rules(chosen) {
-    every reading in series.readings { reading.shot <= seen or is_inside(baseline, reading) }
+    every reading in series.readings {
+      reading.shot <= seen or is_inside(reference.baseline, reading)
+    }
   }
 
-  // A cavity with no pattern is passed, unless it has no new readings.
-  claim (result is :in_control)
-    == (has_news and not has_pattern(chosen, baseline, series.readings, seen))
-  claim if result is :out_of_control(all) { all.sorted((a, b) => a.shot < b.shot) }
-  claim if result is :out_of_control(all) {
-    is_permutation(all, chosen.flat_map(rule => alarms.find(cavity, rule, baseline, series, seen)))
+  claim if result is :out_of_control(used, _) { used == reference }
+  claim if result is :out_of_control(_, all) { all.sorted((a, b) => a.shot < b.shot) }
+  claim if result is :out_of_control(_, all) {
+    is_permutation(
+      all,
+      chosen.flat_map(rule => alarms.find(cavity, rule, reference.baseline, series, seen)),
+    )
   }
 
-  if series.count_through(seen) == series.readings.size { return :no_later_readings }
+  baseline = reference.baseline
   var raised = List<Alarm>()
   for done, rule in chosen {
     invariant raised.is_empty() == not has_pattern(chosen[..done], baseline, series.readings, seen)
@@ -202,5 +209,5 @@ fn apply_rules(
 
   if raised.is_empty() { return :in_control }
   raised.sort_by_int(alarm => alarm.shot)
-  :out_of_control(raised)
+  :out_of_control(reference, raised)
 }

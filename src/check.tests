@@ -6,7 +6,7 @@ fn findings_for(more_rows: Str, patterns: [Text] = [], seen: Shot = 4) -> Findin
 }
 
 fn alarms_of(finding: Finding?) -> List<Text> {
-  :out_of_control(raised) = (finding?.verdict else return []) else return []
+  :out_of_control(_, raised) = (finding?.verdict else return []) else return []
   raised.map(alarm => "{alarm.cavity} at {alarm.shot}: {alarm.rule}")
 }
 
@@ -36,18 +36,19 @@ test "alarms are in the order of their shots, and then of the rules" {
 
 test "a cavity that can't be judged isn't in control" {
   expect findings_for("5,C,1\n5,new,1\n").map((name, finding) => "{name} {finding.verdict}") == [
-    "A no_later_readings",
-    "B no_later_readings",
-    "C no_baseline",
-    "D no_later_readings",
-    "new no_baseline",
+    "A not_judged(no_later_readings)",
+    "B not_judged(no_later_readings)",
+    "C not_judged(no_variation)",
+    "D not_judged(no_later_readings)",
+    "new not_judged(not_in_baseline)",
   ]
 }
 
 test "readings that were already seen are counted as earlier, and can't pass or fail a cavity" {
   findings = findings_for("5,A,99\n5,B,100\n7,A,0\n", seen: each(5, 6))
   expect findings.get("A") == Finding { earlier: 4, later: 1, verdict: :in_control }
-  expect findings.get("B") == Finding { earlier: 4, later: 0, verdict: :no_later_readings }
+  expect findings.get("B")
+    == Finding { earlier: 4, later: 0, verdict: :not_judged(:no_later_readings) }
 }
 
 // The rest of this file compares the path from CSV to alarms with a plain model, which works in
@@ -151,12 +152,11 @@ test "alarms match a plain model" (
   expect finding.earlier == base.size + min(stale, later.size)
   expect finding.later == max(later.size - stale, 0)
   match finding.verdict {
-    :out_of_control(raised) => expect raised.map(alarm => ModelAlarm {
+    :out_of_control(_, raised) => expect raised.map(alarm => ModelAlarm {
       shot: alarm.shot,
       shots: alarm.readings.map(reading => reading.shot),
     }) == expected
     :in_control => expect expected.is_empty() and stale < later.size
-    :no_later_readings => expect stale >= later.size
-    :no_baseline => panic("A's baseline varies")
+    :not_judged(reason) => expect reason == :no_later_readings and stale >= later.size
   }
 }

@@ -168,19 +168,19 @@ fn baseline_outcome(frozen: Mold) -> Outcome {
 fn check_outcome(findings: Findings) -> Outcome {
   claim (result.exit_code == 0) == every _, finding in findings { finding.verdict is :in_control }
   claim (result.exit_code == 1)
-    == any _, finding in findings { finding.verdict is :out_of_control(_) }
+    == any _, finding in findings { finding.verdict is :out_of_control(_, _) }
 
-  if findings.any((_, finding) => finding.verdict is :out_of_control(_)) { return :alarm }
+  if findings.any((_, finding) => finding.verdict is :out_of_control(_, _)) { return :alarm }
   if findings.all((_, finding) => finding.verdict is :in_control) { :fine } else { :incomplete }
 }
 
 fn status_outcome(standings: Standings) -> Outcome {
   claim (result.exit_code == 0) == every _, standing in standings {
-    standing.verdict is :judged(recent) and recent.drift is none and standing.scrap.is_empty()
+    standing.verdict is :judged(_, recent) and recent.drift is none and standing.scrap.is_empty()
   }
 
   claim (result.exit_code == 1) == any _, standing in standings {
-    (standing.verdict is :judged(recent) and recent.drift is not none) or standing.scrap.size > 0
+    (standing.verdict is :judged(_, recent) and recent.drift is not none) or standing.scrap.size > 0
   }
 
   claim result.exit_code is 0 | 1 | 3
@@ -189,7 +189,7 @@ fn status_outcome(standings: Standings) -> Outcome {
     return :alarm
   }
 
-  if standings.all((_, each) => each.verdict is :judged(_)) { :fine } else { :incomplete }
+  if standings.all((_, each) => each.verdict is :judged(_, _)) { :fine } else { :incomplete }
 }
 
 fn run_freeze(files: Files, options: FreezeOptions) -> Outcome {

@@ -2,9 +2,9 @@
 import printf
 import unicode
 import ./alarms { Alarm }
-import ./baseline { Baseline }
 import ./capability { Tolerance, indices }
 import ./fraction { Fraction }
+import ./judging { Reason, Reference, baseline_readiness }
 import ./limits { control_limit }
 import ./line { Line }
 import ./mold { Cavity, Mold }
@@ -19,8 +19,7 @@ import ./status { Criteria, Recent, Standing, Standings }
 const extra_places = 2
 const readings_per_line = 5
 
-// This is only for a cavity with a baseline, since no other's `places` is checked as it's loaded.
-fn printed_places(cavity: Cavity) -> Size { cavity.places + extra_places }
+fn printed_places(reference: Reference) -> Size { reference.places + extra_places }
 
 pub fn baselines(frozen: Mold) -> Text {
   var rows: List<List<Text>> = [["cavity", "readings", "mean", "sd", "lower limit", "upper limit"]]
@@ -36,8 +35,9 @@ fn heading(frozen: Mold) -> Text {
 }
 
 fn statistics(frozen: Mold, cavity: Cavity) -> List<Text> {
-  baseline_cells(frozen, cavity, baseline => {
-    places = printed_places(cavity)
+  baseline_cells(frozen, cavity, reference => {
+    baseline = reference.baseline
+    places = printed_places(reference)
     [
       "{Line.at(baseline.mean).round(places)}",
       "{baseline.deviation().round(places)}",
@@ -56,8 +56,8 @@ pub fn capabilities(frozen: Mold, tolerance: Tolerance) -> Text {
   var rows: List<List<Text>> = [["cavity", "readings", "Cp", "Cpl", "Cpu", "Cpk"]]
   for name, cavity in frozen.cavities {
     rows.push(
-      [name, "{cavity.count}"] + baseline_cells(frozen, cavity, baseline => {
-        found = indices(baseline, tolerance)
+      [name, "{cavity.count}"] + baseline_cells(frozen, cavity, reference => {
+        found = indices(reference.baseline, tolerance)
         [or_dash(found.cp), or_dash(found.cpl), or_dash(found.cpu), or_dash(found.cpk)]
       })
     )
@@ -83,16 +83,21 @@ fn or_dash(index: Number?) -> Text {
 }
 
 // Returns four cells about a cavity's baseline. If it has none, they're dashes, and why follows.
-fn baseline_cells(frozen: Mold, cavity: Cavity, cells: fn(Baseline) -> List<Text>) -> List<Text> {
-  if cavity.baseline is :usable(baseline) { return cells(baseline) }
-  List<Text>.filled(4, "-") + [why_unusable(frozen, cavity)]
+fn baseline_cells(frozen: Mold, cavity: Cavity, cells: fn(Reference) -> List<Text>) -> List<Text> {
+  match baseline_readiness(cavity) {
+    :ready(reference) => cells(reference)
+    :not_ready(reason) => List<Text>.filled(4, "-") + [reason_words(frozen, reason)]
+  }
 }
 
-fn why_unusable(frozen: Mold, cavity: Cavity) -> Text {
-  match cavity.baseline {
+fn reason_words(frozen: Mold, reason: Reason, since: Shot? = none) -> Text {
+  match reason {
+    :not_in_baseline => "not in the baseline"
     :too_short => "baseline too short: needs {frozen.min_readings} readings"
     :no_variation => "baseline has no variation"
-    :usable(_) => panic("only a cavity with no usable baseline needs a reason")
+    :no_later_readings if since is some(first) => "no readings from shot {first} on"
+    :no_later_readings => "no readings after shot {frozen.stretch.last}"
+    :too_few(later, needed) => "has {later} of {needed} later readings"
   }
 }
 
@@ -107,13 +112,12 @@ pub fn for_check(frozen: Mold, findings: Findings, patterns: [Text], since: Shot
   var text = "{heading(frozen)}. Only {judged} are judged.\n{rules_line(patterns)}\n\n"
   var rows: List<List<Text>> = [["cavity", "earlier", "later", "verdict"]]
   for name, finding in findings {
-    if finding.verdict is :out_of_control(raised) {
-      cavity = frozen.cavities.get(name) else panic("a cavity with alarms has been frozen")
-      for alarm in raised { text.add(alarm_lines(cavity, alarm)) }
+    if finding.verdict is :out_of_control(reference, raised) {
+      for alarm in raised { text.add(alarm_lines(reference, alarm)) }
       text.add("\n")
     }
 
-    verdict = verdict_words(frozen, name, finding, since)
+    verdict = finding_words(frozen, finding, since)
     rows.push([name, "{finding.earlier}", "{finding.later}", verdict])
   }
 
@@ -125,12 +129,11 @@ fn rules_line(patterns: [Text]) -> Text {
   "Rules: control limits, {typed.join(", ")}"
 }
 
-fn alarm_lines(cavity: Cavity, alarm: Alarm) -> Text {
+fn alarm_lines(reference: Reference, alarm: Alarm) -> Text {
   var text = "ALARM cavity {printf.replace_control_chars(alarm.cavity)}, shot {alarm.shot}: "
   text.add("{alarm.rule}")
   if alarm.rule is :beyond(_, limit) {
-    :usable(baseline) = cavity.baseline else panic("a cavity with alarms has a baseline")
-    text.add(" ({limit.rounded(baseline, printed_places(cavity))})")
+    text.add(" ({limit.rounded(reference.baseline, printed_places(reference))})")
   }
 
   text + "\n" + reading_lines(alarm.readings)
@@ -147,23 +150,12 @@ fn reading_lines(listed: [Reading]) -> Text {
 
 fn reading_words(reading: Reading) -> Text { "shot {reading.shot}: {reading.value}" }
 
-fn verdict_words(frozen: Mold, name: Str, finding: Finding, since: Shot?) -> Text {
+fn finding_words(frozen: Mold, finding: Finding, since: Shot?) -> Text {
   match finding.verdict {
     :in_control => "in control"
-    :out_of_control(raised) => "OUT OF CONTROL: {raised.size.with_noun("alarm", "alarms")}, starting at shot {raised[0].shot}"
-    :no_later_readings if since is some(first) => "NOT JUDGED: no readings from shot {first} on"
-    :no_later_readings => no_later_readings_words(frozen)
-    :no_baseline => no_baseline_words(frozen, name)
+    :out_of_control(_, raised) => "OUT OF CONTROL: {raised.size.with_noun("alarm", "alarms")}, starting at shot {raised[0].shot}"
+    :not_judged(reason) => "NOT JUDGED: {reason_words(frozen, reason, since)}"
   }
-}
-
-fn no_later_readings_words(frozen: Mold) -> Text {
-  "NOT JUDGED: no readings after shot {frozen.stretch.last}"
-}
-
-fn no_baseline_words(frozen: Mold, name: Str) -> Text {
-  cavity = frozen.cavities.get(name) else return "NOT JUDGED: not in the baseline"
-  "NOT JUDGED: {why_unusable(frozen, cavity)}"
 }
 
 // All the scrap, and then a line for each cavity, which comes last so that it stays on the screen.
@@ -177,7 +169,7 @@ pub fn for_status(frozen: Mold, standings: Standings, criteria: Criteria) -> Tex
 
   mold_move = status.mold_move(standings)
   text.add("Latest {criteria.latest} readings, threshold {criteria.threshold} sd. ")
-  text.add("Whole mold moved: {mold_move_words(frozen, standings, mold_move)}\n\n")
+  text.add("Whole mold moved: {mold_move_words(standings, mold_move)}\n\n")
 
   var rows: List<List<Text>> = [
     ["cavity", "shots", "mean", "moved", "in sd", "Cpk", "out", "verdict"],
@@ -185,31 +177,27 @@ pub fn for_status(frozen: Mold, standings: Standings, criteria: Criteria) -> Tex
   for name in status.ranking(standings) {
     standing = standings.get(name) else panic("only a cavity with a standing is ranked")
     out = if criteria.tolerance.has_limit() { "{standing.scrap.size}" } else { "-" }
-    verdict = standing_words(frozen, name, standing, criteria, mold_move)
-    rows.push([name] + window_cells(frozen, name, standing) + [out, verdict])
+    verdict = standing_words(frozen, standing, criteria, mold_move)
+    rows.push([name] + window_cells(standing) + [out, verdict])
   }
 
   text + unicode.format_table(rows, [:left, :right, :right, :right, :right, :right, :right])
 }
 
-fn judged_places(frozen: Mold, name: Str) -> Size {
-  printed_places(frozen.cavities.get(name) else panic("a judged cavity has been frozen"))
-}
-
-fn mold_move_words(frozen: Mold, standings: Standings, mold_move: Fraction?) -> Text {
+fn mold_move_words(standings: Standings, mold_move: Fraction?) -> Text {
   known = mold_move else return "unknown"
   var places: Size = 0
-  for name, standing in standings {
-    if standing.verdict is :judged(_) { places = max(places, judged_places(frozen, name)) }
+  for _, standing in standings {
+    if standing.verdict is :judged(reference, _) { places = max(places, printed_places(reference)) }
   }
 
   "{Line.at(known).round(places)}"
 }
 
 // Returns five cells about a cavity's window, which are dashes if it isn't judged.
-fn window_cells(frozen: Mold, name: Str, standing: Standing) -> List<Text> {
-  recent = standing.recent() else return List<Text>.filled(5, "-")
-  places = judged_places(frozen, name)
+fn window_cells(standing: Standing) -> List<Text> {
+  :judged(reference, recent) = standing.verdict else return List<Text>.filled(5, "-")
+  places = printed_places(reference)
   [
     "{recent.first}-{recent.last}",
     "{Line.at(recent.mean).round(places)}",
@@ -221,16 +209,13 @@ fn window_cells(frozen: Mold, name: Str, standing: Standing) -> List<Text> {
 
 fn standing_words(
   frozen: Mold,
-  name: Str,
   standing: Standing,
   criteria: Criteria,
   mold_move: Fraction?,
 ) -> Text {
   match standing.verdict {
-    :judged(recent) => drift_words(recent, criteria, mold_move)
-    :too_few(count) => "NOT JUDGED: has {count} of {criteria.latest} later readings"
-    :no_later_readings => no_later_readings_words(frozen)
-    :no_baseline => no_baseline_words(frozen, name)
+    :judged(_, recent) => drift_words(recent, criteria, mold_move)
+    :not_judged(reason) => "NOT JUDGED: {reason_words(frozen, reason)}"
   }
 }
 

@@ -2,6 +2,7 @@
 import ./baseline { Baseline, SampleSize, average, estimate, mean_of, most_places, varies }
 import ./capability { Tolerance, indices }
 import ./fraction { Fraction }
+import ./judging { Reason, Reference, obstacle, readiness }
 import ./limits { Side }
 import ./mold { Mold }
 import ./check
@@ -19,7 +20,7 @@ pub data Criteria { latest: SampleSize, threshold: Threshold, tolerance: Toleran
 // What a cavity's window shows. `drift` is none if it's steady.
 pub data Recent { first: Shot, last: Shot, mean: Fraction, move: Move, drift: Side?, cpk: Number? }
 
-pub type Verdict = judged(recent: Recent) | no_baseline | no_later_readings | too_few(count: Size)
+pub type Verdict = judged(reference: Reference, recent: Recent) | not_judged(reason: Reason)
 
 // `scrap` is all of the cavity's later readings that are out of tolerance, in shot order.
 pub data Standing { verdict: Verdict, scrap: List<Reading> }
@@ -53,34 +54,29 @@ pub fn judge_mold(frozen: Mold, measured: Measured, criteria: Criteria) -> Stand
 
 pub fn judge_cavity(frozen: Mold, cavity: Str, series: Series, criteria: Criteria) -> Standing {
   spec after = series.readings.filter(reading => reading.shot > frozen.stretch.last)
-  claim if frozen.cavities.get(cavity) is some(known) and known.baseline is :usable(baseline) {
-    match result.verdict {
-      :judged(recent) => after.size >= criteria.latest
-        and recent.describes(after[after.size - criteria.latest..], baseline, criteria)
-      :too_few(count) => count == after.size and 0 < count < criteria.latest
-      :no_later_readings => after.size == 0
-      :no_baseline => false
-    }
-  } else {
-    result.verdict is :no_baseline
+  spec reason_due = obstacle(frozen, cavity, after.size, criteria.latest)
+  claim match result.verdict {
+    :judged(reference, recent) => reason_due is none
+      and frozen.cavities.get(cavity) is some(known)
+      and known.baseline is :usable(baseline)
+      and reference == Reference { baseline, places: known.places }
+      and after.size >= criteria.latest
+      and recent.describes(after[after.size - criteria.latest..], baseline, criteria)
+    :not_judged(reason) => reason_due == reason
   }
 
   claim result.scrap == after.filter(reading => criteria.tolerance.is_broken_by(reading.value))
 
   later = series.after(frozen.stretch.last).readings
-  verdict = if frozen.cavities.get(cavity) is some(known) and known.baseline is :usable(baseline) {
-    judge(baseline, later, criteria)
-  } else {
-    Verdict.no_baseline
+  verdict: Verdict = match readiness(frozen, cavity, later.size, needed: criteria.latest) {
+    :ready(reference) => {
+      recent = describe(later.last_items(criteria.latest), reference.baseline, criteria)
+      :judged(reference, recent)
+    }
+    :not_ready(reason) => :not_judged(reason)
   }
 
   Standing { verdict, scrap: later.filter(reading => criteria.tolerance.excludes(reading.value)) }
-}
-
-fn judge(baseline: Baseline, later: [Reading], criteria: Criteria) -> Verdict {
-  if later.is_empty() { return :no_later_readings }
-  if later.size < criteria.latest { return :too_few(later.size) }
-  :judged(describe(later.last_items(criteria.latest), baseline, criteria))
 }
 
 pub spec fn Recent.describes(
@@ -147,20 +143,23 @@ pub proof fn check_gives_the_same_reasons(
 ) {
   claim if judge_cavity(frozen, cavity, series, criteria) returns ours {
     if check.judge_cavity(frozen, cavity, series, chosen, frozen.stretch.last) returns theirs {
-      (ours.verdict is :no_baseline) == (theirs.verdict is :no_baseline)
-        and (ours.verdict is :no_later_readings) == (theirs.verdict is :no_later_readings)
+      if theirs.verdict is :not_judged(reason) {
+        ours.verdict == :not_judged(reason) and reason is not :too_few(_, _)
+      } else {
+        ours.verdict is :judged(_, _) | :not_judged(:too_few(_, _))
+      }
     }
   }
 }
 
 pub fn Standing.recent(self) -> read Recent? {
-  if @verdict is :judged(recent) { recent } else { none }
+  if @verdict is :judged(_, recent) { recent } else { none }
 }
 
 // The middle one of the judged cavities' moves, or none if there are too few of them.
 pub fn mold_move(standings: Standings) -> Fraction? {
   spec judged = standings.filter_map((_, each) => {
-    if each.verdict is :judged(recent) { recent.move.amount } else { none }
+    if each.verdict is :judged(_, recent) { recent.move.amount } else { none }
   })
 
   claim result == if judged.size < 3 { none } else { middle_toward_zero(judged) }

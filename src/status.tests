@@ -7,7 +7,7 @@ fn standings_for(more_rows: Str, lower: Str = "-", upper: Str = "-") -> Standing
 }
 
 fn recent_of(standing: Standing?) -> Recent {
-  some(:judged(recent)) = standing?.verdict else panic("the cavity should be judged")
+  some(:judged(_, recent)) = standing?.verdict else panic("the cavity should be judged")
   recent
 }
 
@@ -25,11 +25,11 @@ test "each cavity is judged by its own baseline" {
 
 test "readings in the stretch don't fill a window, and a missing baseline is the first reason" {
   expect standings_for("5,new,1\n5,C,1\n5,A,0\n").map((name, each) => "{name} {each.verdict}") == [
-    "A too_few(1)",
-    "B no_later_readings",
-    "C no_baseline",
-    "D no_later_readings",
-    "new no_baseline",
+    "A not_judged(too_few(1, 2))",
+    "B not_judged(no_later_readings)",
+    "C not_judged(no_variation)",
+    "D not_judged(no_later_readings)",
+    "new not_judged(not_in_baseline)",
   ]
 }
 

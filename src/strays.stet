@@ -2,6 +2,7 @@
 // one may be.
 import ./baseline { Baseline, most_places }
 import ./fraction { Fraction, Ratio }
+import ./judging { baseline_readiness }
 import ./limits { control_limit }
 import ./mold { Mold }
 import ./check { is_inside }
@@ -31,17 +32,17 @@ pub fn find(frozen: Mold, measured: Measured, cavity: Str) -> Strays? {
     result is none
   }
 
-  :usable(baseline) = (try frozen.cavities.get(cavity)).baseline else return none
+  :ready(reference) = baseline_readiness(try frozen.cavities.get(cavity)) else return none
   series = try measured.get(cavity)
   in_stretch =
     series.readings.filter(reading => frozen.stretch.first <= reading.shot <= frozen.stretch.last)
-  beyond = beyond_limits(baseline, in_stretch)
+  beyond = beyond_limits(reference.baseline, in_stretch)
   if beyond.is_empty() { return none }
   Strays {
     cavity,
     count: beyond.size,
     total: in_stretch.size,
-    farthest: farthest(beyond, baseline.mean),
+    farthest: farthest(beyond, reference.baseline.mean),
   }
 }
 

@@ -1,0 +1,52 @@
+// Whether a cavity can be judged, and what by. Every command asks here, so they all agree.
+import ./baseline { Baseline }
+import ./mold { Cavity, Mold }
+
+// A cavity's usable baseline, and the most decimal places that any of its frozen readings has.
+pub data Reference { baseline: Baseline, places: Size }
+
+// Why a cavity isn't judged.
+pub type Reason =
+  | not_in_baseline
+  | too_short
+  | no_variation
+  | no_later_readings
+  | too_few(later: Size, needed: Int)
+
+pub type Readiness = ready(Reference) | not_ready(Reason)
+
+// The first thing that keeps a cavity with so many later readings from being judged, if any does.
+pub spec fn obstacle(frozen: Mold, cavity: Str, later: Size, needed: Int) -> Reason? {
+  known = frozen.cavities.get(cavity) else return Reason.not_in_baseline
+  if known.baseline is :too_short { return Reason.too_short }
+  if known.baseline is :no_variation { return Reason.no_variation }
+  if later == 0 { return Reason.no_later_readings }
+  if later < needed { Reason.too_few(later, needed) } else { none }
+}
+
+// Goes by a frozen cavity's baseline alone.
+pub fn baseline_readiness(cavity: Cavity) -> Readiness {
+  match cavity.baseline {
+    :usable(baseline) => :ready(Reference { baseline, places: cavity.places })
+    :too_short => :not_ready(:too_short)
+    :no_variation => :not_ready(:no_variation)
+  }
+}
+
+// The cavity has `later` readings to be judged on, and the command takes at least `needed`.
+pub fn readiness(frozen: Mold, cavity: Str, later: Size, needed: Int) -> Readiness {
+  claim match result {
+    :ready(reference) => obstacle(frozen, cavity, later, needed) is none
+      and frozen.cavities.get(cavity) is some(known)
+      and known.baseline == :usable(reference.baseline)
+      and known.places == reference.places
+    :not_ready(reason) => obstacle(frozen, cavity, later, needed) == reason
+  }
+
+  saved = frozen.cavities.get(cavity) else return :not_ready(:not_in_baseline)
+  by_baseline = baseline_readiness(saved)
+  if by_baseline is :not_ready(_) { return by_baseline }
+  if later == 0 { return :not_ready(:no_later_readings) }
+  if later < needed { return :not_ready(:too_few(later, needed)) }
+  by_baseline
+}
