@@ -1,7 +1,7 @@
 // The `check` command: gives each cavity its verdict on the readings that came after the baseline.
 import ./alarms { Alarm, completes }
 import ./baseline { Baseline }
-import ./judging { Reason, Reference, obstacle, readiness }
+import ./judging { Reason, Reference, map_cavities, obstacle, readiness }
 import ./limits { control_limit }
 import ./mold { Mold }
 import ./readings { Measured, Reading, Series, Shot }
@@ -85,8 +85,7 @@ pub proof fn no_pattern_falls_between_two_checks(
   }
 }
 
-// Covers the baseline's cavities, and then any that only the readings have. `seen` is the last shot
-// that's old news.
+// `seen` is the last shot that's old news.
 pub fn judge_mold(frozen: Mold, measured: Measured, chosen: [Rule], seen: Shot) -> Findings {
   require seen >= frozen.stretch.last
   claim every name, series in measured {
@@ -107,16 +106,7 @@ pub fn judge_mold(frozen: Mold, measured: Measured, chosen: [Rule], seen: Shot) 
     }
   }
 
-  var findings = Findings()
-  for name, _ in frozen.cavities {
-    findings[name] = judge_cavity(frozen, name, Series.empty(), chosen, seen)
-  }
-
-  for name, series in measured {
-    findings[name] = judge_cavity(frozen, name, series, chosen, seen)
-  }
-
-  findings
+  map_cavities(frozen, measured, (name, series) => judge_cavity(frozen, name, series, chosen, seen))
 }
 
 pub fn judge_cavity(

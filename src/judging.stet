@@ -1,6 +1,8 @@
-// Whether a cavity can be judged, and what by. Every command asks here, so they all agree.
+// Which cavities there are to judge, whether each can be, and what by. The commands share this, so
+// they agree.
 import ./baseline { Baseline }
 import ./mold { Cavity, Mold }
+import ./readings { Measured, Series }
 
 // A cavity's usable baseline, and the most decimal places that any of its frozen readings has.
 pub data Reference { baseline: Baseline, places: Size }
@@ -49,4 +51,16 @@ pub fn readiness(frozen: Mold, cavity: Str, later: Size, needed: Int) -> Readine
   if later == 0 { return :not_ready(:no_later_readings) }
   if later < needed { return :not_ready(:too_few(later, needed)) }
   by_baseline
+}
+
+// Covers the baseline's cavities, and then any that only the readings have.
+pub fn map_cavities<T: Owned>(
+  frozen: Mold,
+  measured: Measured,
+  judge: fn(Str, Series) -> T,
+) -> Map<Text, T> {
+  var judged = Map<Text, T>()
+  for name, _ in frozen.cavities { judged[name] = judge(name, Series.empty()) }
+  for name, series in measured { judged[name] = judge(name, series) }
+  judged
 }

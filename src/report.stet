@@ -13,7 +13,7 @@ import ./number { Number }
 import ./readings { Reading, Shot }
 import ./rules
 import ./strays { Strays }
-import ./status { Criteria, Recent, Standing, Standings }
+import ./status { Criteria, Ranked, Recent, Standing, Standings }
 
 // Statistics are printed with this many more decimal places than the baseline's readings have.
 const extra_places = 2
@@ -174,11 +174,10 @@ pub fn for_status(frozen: Mold, standings: Standings, criteria: Criteria) -> Tex
   var rows: List<List<Text>> = [
     ["cavity", "shots", "mean", "moved", "in sd", "Cpk", "out", "verdict"],
   ]
-  for name in status.ranking(standings) {
-    standing = standings.get(name) else panic("only a cavity with a standing is ranked")
+  for Ranked { cavity, standing } in status.ranking(standings) {
     out = if criteria.tolerance.has_limit() { "{standing.scrap.size}" } else { "-" }
     verdict = standing_words(frozen, standing, criteria, mold_move)
-    rows.push([name] + window_cells(standing) + [out, verdict])
+    rows.push([cavity] + window_cells(standing) + [out, verdict])
   }
 
   text + unicode.format_table(rows, [:left, :right, :right, :right, :right, :right, :right])

@@ -2,7 +2,7 @@
 import ./baseline { Baseline, SampleSize, average, estimate, mean_of, most_places, varies }
 import ./capability { Tolerance, indices }
 import ./fraction { Fraction }
-import ./judging { Reason, Reference, obstacle, readiness }
+import ./judging { Reason, Reference, map_cavities, obstacle, readiness }
 import ./limits { Side }
 import ./mold { Mold }
 import ./check
@@ -27,7 +27,6 @@ pub data Standing { verdict: Verdict, scrap: List<Reading> }
 
 pub type Standings = Map<Text, Standing>
 
-// Covers the baseline's cavities, and then any that only the readings have.
 pub fn judge_mold(frozen: Mold, measured: Measured, criteria: Criteria) -> Standings {
   // A cavity's standing comes from its own readings, and no other's.
   claim every name, series in measured {
@@ -40,16 +39,7 @@ pub fn judge_mold(frozen: Mold, measured: Measured, criteria: Criteria) -> Stand
 
   claim every name, _ in result { measured.has(name) or frozen.cavities.has(name) }
 
-  var standings = Standings()
-  for name, _ in frozen.cavities {
-    standings[name] = judge_cavity(frozen, name, Series.empty(), criteria)
-  }
-
-  for name, series in measured {
-    standings[name] = judge_cavity(frozen, name, series, criteria)
-  }
-
-  standings
+  map_cavities(frozen, measured, (name, series) => judge_cavity(frozen, name, series, criteria))
 }
 
 pub fn judge_cavity(frozen: Mold, cavity: Str, series: Series, criteria: Criteria) -> Standing {
@@ -175,14 +165,22 @@ pub fn mold_move(standings: Standings) -> Fraction? {
   if amounts.size < fewest_for_mold_move { none } else { middle_toward_zero(amounts) }
 }
 
-// The cavities' names, from the largest move in deviations to the smallest, and then the unjudged.
-pub fn ranking(standings: Standings) -> List<Text> {
-  // No cavity is left out of the table.
-  claim result.size == standings.size and every name, _ in standings { result.has(name) }
+// It borrows the standing, whose scrap may be millions of readings.
+pub data Ranked { cavity: Str, standing: read Standing }
 
-  var sizes = standings.map((name, each) => (name, each.recent().map(it => it.move.squared_size())))
+// The cavities, from the largest move in deviations to the smallest, and then the unjudged.
+pub fn ranking(standings: Standings) -> List<Ranked> {
+  // No cavity is left out of the table, or given another's standing.
+  claim result.size == standings.size and every name, standing in standings {
+    any row in result { row.cavity == name and row.standing == standing }
+  }
+
+  var sizes = standings.map((cavity, standing) => {
+    (Ranked { cavity, standing }, standing.recent().map(it => it.move.squared_size()))
+  })
+
   sizes.sort_with((a, b) => is_larger(a.1, b.1))
-  sizes.map(((name, _)) => name)
+  sizes.map(((row, _)) => row)
 }
 
 fn is_larger(a: Fraction?, b: Fraction?) -> Bool {

@@ -6,6 +6,11 @@ fn standings_for(more_rows: Str, lower: Str = "-", upper: Str = "-") -> Standing
   judge_mold(good_mold(), good_readings_with(more_rows), criteria)
 }
 
+fn ranking_for(more_rows: Str) -> List<Text> {
+  standings = standings_for(more_rows)
+  ranking(standings).map(row => "{row.cavity}")
+}
+
 fn recent_of(standing: Standing?) -> Recent {
   some(:judged(_, recent)) = standing?.verdict else panic("the cavity should be judged")
   recent
@@ -41,10 +46,9 @@ test "the mold's move takes three judged cavities, and one worn one doesn't shif
 
 test "cavities are ranked by the size of their move in deviations, and ties keep their order" {
   rows = "5,new,1\n5,D,-2\n6,D,-2\n5,B,120\n6,B,120\n5,A,3\n"
-  expect ranking(standings_for(rows)) == ["B", "D", "A", "C", "new"]
-  expect ranking(standings_for(rows + "6,A,1.0000000000000000000001\n"))
-    == ["A", "B", "D", "C", "new"]
-  expect ranking(standings_for(rows + "6,A,-3\n")) == ["B", "D", "A", "C", "new"]
+  expect ranking_for(rows) == ["B", "D", "A", "C", "new"]
+  expect ranking_for(rows + "6,A,1.0000000000000000000001\n") == ["A", "B", "D", "C", "new"]
+  expect ranking_for(rows + "6,A,-3\n") == ["B", "D", "A", "C", "new"]
 }
 
 test "all later readings past a limit are scrap, in a window or not, and none on a limit is" {
