@@ -1,5 +1,6 @@
 import ./helpers { good_mold, good_readings_with }
 import ./mold { Stretch }
+import ./csv_file
 
 fn findings_for(more_rows: Str, patterns: [Text] = [], seen: Shot = 4) -> Findings {
   judge_mold(good_mold(), good_readings_with(more_rows), rules.rule_set(patterns), seen)
@@ -139,7 +140,7 @@ test "alarms match a plain model" (
     text.add("{shot},A,12.{300 + value}{"0".repeat(shot % 3)}\n{shot},B,{shot}\n")
   }
 
-  measured = readings.parse(text)
+  measured = csv_file.parse(text)
   saved = mold.freeze(measured, Stretch { first: 0, last: base.size - 1 }, 3).encode()
   chosen = rules.rule_set([pattern.words()])
   finding = judge_mold(mold.decode(saved), measured, chosen, base.size - 1 + stale).get("A")

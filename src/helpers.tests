@@ -3,6 +3,7 @@ import ./baseline { Baseline, estimate }
 import ./mold { Mold, Stretch }
 import ./number { Number }
 import ./readings { Measured }
+import ./csv_file
 
 pub fn number(text: Str) -> Number {
   Number.read(text) else panic("a test's number is misspelled")
@@ -19,8 +20,18 @@ pub fn baseline_of(values: Str) -> Baseline {
 const good = "shot,cavity,value\n2,A,-1\n3,A,0\n4,A,1\n2,B,90\n3,B,100\n4,B,110\n2,C,1\n3,C,1\n"
   + "2,D,-1\n3,D,0\n4,D,1\n"
 
-pub fn good_readings_with(more_rows: Str) -> Measured { readings.parse(good + more_rows) }
+pub fn good_readings_with(more_rows: Str) -> Measured { csv_file.parse(good + more_rows) }
 
 pub fn good_mold() -> Mold {
-  mold.freeze(readings.parse(good), Stretch { first: 2, last: 4 }, 2)
+  mold.freeze(csv_file.parse(good), Stretch { first: 2, last: 4 }, 2)
 }
+
+// Names that a careless comparison would take for one another.
+pub table Name | text: Str {
+  one          | "1"
+  zero_one     | "01"
+  capital_a    | "A"
+  small_a      | "a"
+}
+
+pub type FewShots = Int where 0 <= it <= 40

@@ -14,6 +14,7 @@ import ./report
 import ./rules
 import ./strays
 import ./status { Criteria, Standings }
+import ./csv_file
 
 // No command changes or removes a file, so a baseline stays as it was frozen.
 claim never uses files except [files.read, io.save_new]
@@ -124,7 +125,7 @@ fn load_file(file: cli.FileOrDash) -> Measured {
   }
 
   text = bytes.utf8() else fail Problem { message: "{file.text()}: it isn't UTF-8 text" }
-  readings.parse(text) catch e { fail Problem { message: "{file.text()}: {e}" } }
+  csv_file.parse(text) catch e { fail Problem { message: "{file.text()}: {e}" } }
 }
 
 fn load_baselines(file: cli.File) -> Mold {

@@ -1,4 +1,5 @@
 import ./fraction { Fraction }
+import ./csv_file
 
 const measured = """
   shot,cavity,value
@@ -15,7 +16,7 @@ const measured = """
   """
 
 fn frozen(text: Str, last: Shot = 4) -> Mold {
-  freeze(readings.parse(text), Stretch { first: 2, last }, 3)
+  freeze(csv_file.parse(text), Stretch { first: 2, last }, 3)
 }
 
 test "each cavity is frozen from its own readings in the stretch, including both ends" {
