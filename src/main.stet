@@ -15,6 +15,7 @@ import ./rules
 import ./strays
 import ./status { Criteria, Standings }
 import ./csv_file
+import ./joining
 
 // No command changes or removes a file, so a baseline stays as it was frozen.
 claim never uses files except [files.read, io.save_new]
@@ -95,18 +96,18 @@ fn warn(message: Str) { Log.line("drift: warning: {system.unquoted_line(message)
 fn load_readings(files: Files) -> Measured {
   // Every file is read once, in the order given, and the answer is all of them joined.
   claim before load_file(file) { file == files[load_file.calls.size] }
-  claim before readings.combine(parts) {
+  claim before joining.combine(parts) {
     parts.size == files.size and load_file.calls.size == files.size and every at, part in parts {
       load_file.calls[at].result is some(loaded) and identical(part, loaded)
     }
   }
 
   claim if succeeds {
-    last readings.combine returned joined and identical(result, joined)
+    last joining.combine returned joined and identical(result, joined)
   }
 
   parsed = files.map(file => load_file(file))
-  readings.combine(parsed) catch e {
+  joining.combine(parsed) catch e {
     fail Problem {
       message: "cavity {e.cavity} has a reading for shot {e.shot} in both "
         + "{files[e.first].text()} and {files[e.second].text()}",

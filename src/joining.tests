@@ -1,5 +1,6 @@
 import ./csv_file { parse }
 import ./helpers { FewShots, Name }
+import ./readings { RepeatedShot }
 
 fn combined(files: [Str]) -> Measured {
   combine(files.map(rows => parse("shot,cavity,value\n{rows}")))
