@@ -5,9 +5,9 @@ import io
 import system
 import ./baseline { SampleSize }
 import ./capability { Tolerance }
+import ./limits { Deviations }
 import ./mold { Mold, Stretch }
 import ./check { Findings }
-import ./moves { Threshold }
 import ./number { Number }
 import ./readings { Measured, Shot }
 import ./report
@@ -55,13 +55,15 @@ data ToleranceOptions {
   where lower is not none or upper is not none, "--lower or --upper is needed",
     is_in_order(lower, upper), "--lower has to be less than --upper"
 
+type Positive = Number where it.units.sign() > 0, "must be above 0"
+
 const one_deviation = Number { units: Integer.from_int(1), places: 0 }
 
 data StatusOptions {
-  latest: SampleSize = 20,            // how many of a cavity's last readings to judge it by
-  beyond: Threshold = one_deviation,  // how many frozen deviations their mean may move
-  lower: Number?,                     // the part's lower tolerance limit
-  upper: Number?,                     // the part's upper tolerance limit
+  latest: SampleSize = 20,           // how many of a cavity's last readings to judge it by
+  beyond: Positive = one_deviation,  // how many frozen deviations their mean may move
+  lower: Number?,                    // the part's lower tolerance limit
+  upper: Number?,                    // the part's upper tolerance limit
 } where is_in_order(lower, upper), "--lower has to be less than --upper"
 
 fn is_in_order(lower: Number?, upper: Number?) -> Bool {
@@ -330,7 +332,7 @@ fn run_status(frozen: Mold, files: Files, options: StatusOptions) -> Outcome {
       and identical(used, frozen)
       and identical(judged, measured)
       and criteria.latest == options.latest
-      and criteria.threshold == options.beyond
+      and criteria.threshold.count == options.beyond
       and criteria.tolerance == Tolerance { lower: options.lower, upper: options.upper }
       and last print(text) returned _
       and text == report.for_status(frozen, standings, criteria)
@@ -338,7 +340,12 @@ fn run_status(frozen: Mold, files: Files, options: StatusOptions) -> Outcome {
   }
 
   tolerance = Tolerance { lower: options.lower, upper: options.upper }
-  criteria = Criteria { latest: options.latest, threshold: options.beyond, tolerance }
+  criteria = Criteria {
+    latest: options.latest,
+    threshold: Deviations { count: options.beyond },
+    tolerance,
+  }
+
   standings = status.judge_mold(frozen, load_readings(files), criteria)
   print(report.for_status(frozen, standings, criteria))
   status_outcome(standings)

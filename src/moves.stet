@@ -4,14 +4,11 @@ part proofs/moves
 
 import ./baseline { Baseline }
 import ./fraction { Fraction, Ratio }
-import ./limits { Side }
+import ./limits { Deviations, Side }
 import ./line { Line }
 import ./number { Number }
 
 const deviation_places = 2
-
-// A number of frozen deviations.
-pub type Threshold = Number where it.units.sign() > 0, "must be above 0"
 
 // `amount` is a later mean minus the frozen one, and `variance` is the frozen variance.
 pub data Move { amount: Fraction, variance: Fraction } where variance.sign() > 0
@@ -24,15 +21,15 @@ pub fn Move.of(mean: Fraction, baseline: Baseline) -> Move {
 }
 
 // Whether |distance| is strictly more than threshold × √variance.
-pub spec fn passes(distance: Ratio, threshold: Number, variance: Fraction) -> Bool {
-  distance.squared().exceeds(threshold.ratio().squared().times(variance.ratio()))
+pub spec fn passes(distance: Ratio, threshold: Deviations, variance: Fraction) -> Bool {
+  distance.squared().exceeds(threshold.count.ratio().squared().times(variance.ratio()))
 }
 
 // Wherever the deviation can be written down, the squares give the same verdict as the plain
 // comparison. So a move that's exactly on its threshold is steady, and any larger one isn't.
-pub proof fn squaring_tips_no_move(move: Move, threshold: Threshold, sd: Fraction) {
+pub proof fn squaring_tips_no_move(move: Move, threshold: Deviations, sd: Fraction) {
   spec amount = move.amount.ratio()
-  spec reach = threshold.ratio().times(sd.ratio())
+  spec reach = threshold.count.ratio().times(sd.ratio())
 
   require sd.sign() > 0
   require not sd.ratio().squared().exceeds(move.variance.ratio())
@@ -41,19 +38,24 @@ pub proof fn squaring_tips_no_move(move: Move, threshold: Threshold, sd: Fractio
   claim passes(amount, threshold, move.variance)
     == (amount.exceeds(reach) or amount.negated().exceeds(reach))
 
-  limits.compare_by_squares(amount, threshold.ratio(), sd.ratio(), move.variance.ratio())
-  limits.compare_by_squares(amount.negated(), threshold.ratio(), sd.ratio(), move.variance.ratio())
+  limits.compare_by_squares(amount, threshold.count.ratio(), sd.ratio(), move.variance.ratio())
+  limits.compare_by_squares(
+    amount.negated(),
+    threshold.count.ratio(),
+    sd.ratio(),
+    move.variance.ratio(),
+  )
 }
 
-fn is_past(distance: Fraction, threshold: Threshold, variance: Fraction) -> Bool {
+fn is_past(distance: Fraction, threshold: Deviations, variance: Fraction) -> Bool {
   claim result == passes(distance.ratio(), threshold, variance)
 
-  count = threshold.fraction()
+  count = threshold.count.fraction()
   distance.mul(distance).compare(count.mul(count).mul(variance)) > 0
 }
 
 // The side that it has drifted to, or none if it's steady.
-pub fn Move.drift(self, threshold: Threshold) -> Side? {
+pub fn Move.drift(self, threshold: Deviations) -> Side? {
   claim (result is not none) == passes(@amount.ratio(), threshold, @variance)
   claim if result is some(side) {
     if side is :above { @amount.ratio().top > 0 } else { @amount.ratio().top < 0 }
@@ -64,7 +66,7 @@ pub fn Move.drift(self, threshold: Threshold) -> Side? {
 }
 
 // Whether the mold's move is within the threshold of this one, and within half of its size.
-pub fn Move.is_with(self, mold_move: Fraction, threshold: Threshold) -> Bool {
+pub fn Move.is_with(self, mold_move: Fraction, threshold: Deviations) -> Bool {
   spec distance = @amount.ratio().minus(mold_move.ratio())
   spec twice = distance.times(Ratio { top: 2, bottom: 1 })
   claim result

@@ -168,7 +168,7 @@ pub fn for_status(frozen: Mold, standings: Standings, criteria: Criteria) -> Tex
   }
 
   mold_move = status.mold_move(standings)
-  text.add("Latest {criteria.latest} readings, threshold {criteria.threshold} sd. ")
+  text.add("Latest {criteria.latest} readings, threshold {criteria.threshold.count} sd. ")
   text.add("Whole mold moved: {mold_move_words(standings, mold_move)}\n\n")
 
   var rows: List<List<Text>> = [

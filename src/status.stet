@@ -3,10 +3,10 @@ import ./baseline { Baseline, SampleSize, average, estimate, mean_of, most_place
 import ./capability { Tolerance, indices }
 import ./fraction { Fraction }
 import ./judging { Reason, Reference, map_cavities, obstacle, readiness }
-import ./limits { Side }
+import ./limits { Deviations, Side }
 import ./mold { Mold }
 import ./check
-import ./moves { Move, Threshold, middle_toward_zero, passes }
+import ./moves { Move, middle_toward_zero, passes }
 import ./number { Number }
 import ./readings { Measured, Reading, Series, Shot }
 import ./rules { Rule }
@@ -15,7 +15,7 @@ import ./rules { Rule }
 const fewest_for_mold_move = 3
 
 // `latest` is how many readings make a cavity's window.
-pub data Criteria { latest: SampleSize, threshold: Threshold, tolerance: Tolerance }
+pub data Criteria { latest: SampleSize, threshold: Deviations, tolerance: Tolerance }
 
 // What a cavity's window shows. `drift` is none if it's steady.
 pub data Recent { first: Shot, last: Shot, mean: Fraction, move: Move, drift: Side?, cpk: Number? }

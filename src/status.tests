@@ -2,7 +2,7 @@ import ./helpers { good_mold, good_readings_with, number }
 
 fn standings_for(more_rows: Str, lower: Str = "-", upper: Str = "-") -> Standings {
   tolerance = Tolerance { lower: Number.read(lower), upper: Number.read(upper) }
-  criteria = Criteria { latest: 2, threshold: number("1"), tolerance }
+  criteria = Criteria { latest: 2, threshold: Deviations.of(1), tolerance }
   judge_mold(good_mold(), good_readings_with(more_rows), criteria)
 }
 
