@@ -26,7 +26,7 @@ type Command =
   | freeze(readings: Files, FreezeOptions)  // freeze baselines from good production
   | show(baseline: cli.File)  // print the baselines and control limits
   | check(baseline: cli.File, readings: Files, CheckOptions)  // judge later readings
-  | capability(baseline: cli.File, ToleranceOptions)  // print Cp, Cpl, Cpu and Cpk
+  | capability(baseline: cli.File, CapabilityOptions)  // print Cp, Cpl, Cpu and Cpk
   // print each cavity's drift and scrap
   | status(baseline: cli.File, readings: Files, StatusOptions)
 
@@ -51,9 +51,16 @@ data CheckOptions {
 data ToleranceOptions {
   lower: Number?,  // the part's lower tolerance limit
   upper: Number?,  // the part's upper tolerance limit
+} where is_in_order(lower, upper), "--lower has to be less than --upper"
+
+fn is_in_order(lower: Number?, upper: Number?) -> Bool {
+  if lower is some(low) and upper is some(high) { high.exceeds(low) } else { true }
 }
-  where lower is not none or upper is not none, "--lower or --upper is needed",
-    is_in_order(lower, upper), "--lower has to be less than --upper"
+
+fn ToleranceOptions.tolerance(self) -> Tolerance { Tolerance { lower: @lower, upper: @upper } }
+
+data CapabilityOptions { limits: ToleranceOptions }
+  where limits.tolerance().has_limit(), "--lower or --upper is needed"
 
 type Positive = Number where it.units.sign() > 0, "must be above 0"
 
@@ -62,12 +69,7 @@ const one_deviation = Number { units: Integer.from_int(1), places: 0 }
 data StatusOptions {
   latest: SampleSize = 20,           // how many of a cavity's last readings to judge it by
   beyond: Positive = one_deviation,  // how many frozen deviations their mean may move
-  lower: Number?,                    // the part's lower tolerance limit
-  upper: Number?,                    // the part's upper tolerance limit
-} where is_in_order(lower, upper), "--lower has to be less than --upper"
-
-fn is_in_order(lower: Number?, upper: Number?) -> Bool {
-  if lower is some(low) and upper is some(high) { high.exceeds(low) } else { true }
+  limits: ToleranceOptions,
 }
 
 Command is cli.Cli
@@ -78,9 +80,7 @@ FreezeOptions is cli.Cli {
   first as "--from SHOT", last as "--to SHOT", out as "-o --out BASELINE"
 }
 
-StatusOptions is cli.Cli {
-  latest as "--latest N", beyond as "--beyond K", lower as "--lower LIMIT", upper as "--upper LIMIT"
-}
+StatusOptions is cli.Cli { latest as "--latest N", beyond as "--beyond K" }
 
 // How a command ended.
 table Outcome | exit_code: u8 {
@@ -318,8 +318,8 @@ fn run_check(frozen: Mold, files: Files, options: CheckOptions) -> Outcome {
   check_outcome(findings)
 }
 
-fn run_capability(frozen: Mold, options: ToleranceOptions) -> Outcome {
-  print(report.capabilities(frozen, Tolerance { lower: options.lower, upper: options.upper }))
+fn run_capability(frozen: Mold, options: CapabilityOptions) -> Outcome {
+  print(report.capabilities(frozen, options.limits.tolerance()))
   baseline_outcome(frozen)
 }
 
@@ -333,17 +333,17 @@ fn run_status(frozen: Mold, files: Files, options: StatusOptions) -> Outcome {
       and identical(judged, measured)
       and criteria.latest == options.latest
       and criteria.threshold.count == options.beyond
-      and criteria.tolerance == Tolerance { lower: options.lower, upper: options.upper }
+      and criteria.tolerance.lower == options.limits.lower
+      and criteria.tolerance.upper == options.limits.upper
       and last print(text) returned _
       and text == report.for_status(frozen, standings, criteria)
       and result == status_outcome(standings)
   }
 
-  tolerance = Tolerance { lower: options.lower, upper: options.upper }
   criteria = Criteria {
     latest: options.latest,
     threshold: Deviations { count: options.beyond },
-    tolerance,
+    tolerance: options.limits.tolerance(),
   }
 
   standings = status.judge_mold(frozen, load_readings(files), criteria)
