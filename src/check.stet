@@ -2,7 +2,7 @@
 import ./alarms { Alarm, completes }
 import ./baseline { Baseline }
 import ./judging { Reason, Reference, map_cavities, obstacle, readiness }
-import ./limits { control_limit }
+import ./limits { control_limit, is_inside }
 import ./mold { Mold }
 import ./readings { Measured, Reading, Series, Shot }
 import ./rules { Rule, control_rule }
@@ -33,17 +33,14 @@ pub spec fn is_within_limits(frozen: Mold, cavity: Str, series: Series, seen: Sh
   frozen.cavities.get(cavity) is some(known)
     and known.baseline is :usable(baseline)
     and any reading in series.readings { reading.shot > seen }
-    and every reading in series.readings { reading.shot <= seen or is_inside(baseline, reading) }
+    and every reading in series.readings {
+      reading.shot <= seen or is_inside(baseline, reading.value)
+    }
 }
 
 pub spec fn all_within_limits(frozen: Mold, measured: Measured, seen: Shot) -> Bool {
   every name, _ in frozen.cavities { measured.has(name) }
     and every name, series in measured { is_within_limits(frozen, name, series, seen) }
-}
-
-pub spec fn is_inside(baseline: Baseline, reading: Reading) -> Bool {
-  not control_limit(:above).is_passed_by(baseline, reading.value)
-    and not control_limit(:below).is_passed_by(baseline, reading.value)
 }
 
 pub spec fn has_control_rules(chosen: [Rule]) -> Bool {
@@ -58,7 +55,7 @@ proof fn one_reading_beyond_a_limit_is_a_pattern(
 ) {
   require has_control_rules(chosen)
   claim has_pattern(chosen, baseline, series, seen)
-    or every reading in series { reading.shot <= seen or is_inside(baseline, reading) }
+    or every reading in series { reading.shot <= seen or is_inside(baseline, reading.value) }
 }
 
 // Yesterday's check had the first `count` readings, and today's has them all and starts after
@@ -170,7 +167,7 @@ fn apply_rules(
   claim (result is :in_control) == not is_alarmed
   claim if result is :in_control and has_control_rules(chosen) {
     every reading in series.readings {
-      reading.shot <= seen or is_inside(reference.baseline, reading)
+      reading.shot <= seen or is_inside(reference.baseline, reading.value)
     }
   }
 
@@ -192,7 +189,7 @@ fn apply_rules(
   }
 
   prove if has_control_rules(chosen) and raised.is_empty() {
-    every reading in series.readings { reading.shot <= seen or is_inside(baseline, reading) }
+    every reading in series.readings { reading.shot <= seen or is_inside(baseline, reading.value) }
   } by {
     one_reading_beyond_a_limit_is_a_pattern(chosen, baseline, series.readings, seen)
   }

@@ -41,6 +41,12 @@ pub spec fn Limit.is_passed_by(self, baseline: Baseline, value: Number) -> Bool 
   offset.top > 0 and offset.times(offset).exceeds(k.times(k).times(baseline.variance.ratio()))
 }
 
+// Whether a value is beyond neither control limit.
+pub spec fn is_inside(baseline: Baseline, value: Number) -> Bool {
+  not control_limit(:above).is_passed_by(baseline, value)
+    and not control_limit(:below).is_passed_by(baseline, value)
+}
+
 fn Limit.line(self, baseline: Baseline) -> Line {
   claim every value: Number {
     @is_passed_by(baseline, value) == is_outside(result, @side, value.ratio())

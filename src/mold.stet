@@ -68,6 +68,8 @@ fn Cavity.is_consistent(self, min_readings: SampleSize) -> Bool {
   }
 }
 
+pub fn Stretch.has(self, shot: Shot) -> Bool { @first <= shot <= @last }
+
 pub fn Stretch.values(self, readings: [Reading]) -> List<Number> {
   // Each value is there as many times as it was read in the stretch, so none has too much weight.
   claim every value: Number {
@@ -81,7 +83,7 @@ pub fn Stretch.values(self, readings: [Reading]) -> List<Number> {
 
   claim result.size == readings.count(reading => @first <= reading.shot <= @last)
 
-  readings.filter(each => @first <= each.shot <= @last).map(each => each.value)
+  readings.filter(each => @has(each.shot)).map(each => each.value)
 }
 
 pub fn freeze_cavity(readings: [Reading], stretch: Stretch, min_readings: SampleSize) -> Cavity {

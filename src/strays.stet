@@ -3,9 +3,8 @@
 import ./baseline { Baseline, most_places }
 import ./fraction { Fraction, Ratio }
 import ./judging { baseline_readiness }
-import ./limits { control_limit }
+import ./limits { control_limit, is_inside }
 import ./mold { Mold }
-import ./check { is_inside }
 import ./readings { Measured, Reading, readings_for }
 
 // `count` of the cavity's `total` readings in the stretch are strays.
@@ -17,14 +16,14 @@ pub fn find(frozen: Mold, measured: Measured, cavity: Str) -> Strays? {
     .filter(reading => frozen.stretch.first <= reading.shot <= frozen.stretch.last)
 
   claim if frozen.cavities.get(cavity) is some(known) and known.baseline is :usable(baseline) {
-    (result is none) == every reading in own { is_inside(baseline, reading) }
+    (result is none) == every reading in own { is_inside(baseline, reading.value) }
       and if result is some(found) {
         found.cavity == cavity
           and found.total == own.size
-          and found.count == own.count(reading => not is_inside(baseline, reading))
+          and found.count == own.count(reading => not is_inside(baseline, reading.value))
           and is_first_farthest(
             found.farthest,
-            own.filter(reading => not is_inside(baseline, reading)),
+            own.filter(reading => not is_inside(baseline, reading.value)),
             baseline.mean,
           )
       }
@@ -34,8 +33,7 @@ pub fn find(frozen: Mold, measured: Measured, cavity: Str) -> Strays? {
 
   :ready(reference) = baseline_readiness(try frozen.cavities.get(cavity)) else return none
   series = try measured.get(cavity)
-  in_stretch =
-    series.readings.filter(reading => frozen.stretch.first <= reading.shot <= frozen.stretch.last)
+  in_stretch = series.readings.filter(reading => frozen.stretch.has(reading.shot))
   beyond = beyond_limits(reference.baseline, in_stretch)
   if beyond.is_empty() { return none }
   Strays {
@@ -49,7 +47,7 @@ pub fn find(frozen: Mold, measured: Measured, cavity: Str) -> Strays? {
 // The limits are rounded to the readings' places, which tips none of them across, and saves
 // squaring each one.
 fn beyond_limits(baseline: Baseline, judged: [Reading]) -> List<Reading> {
-  claim result == judged.filter(reading => not is_inside(baseline, reading))
+  claim result == judged.filter(reading => not is_inside(baseline, reading.value))
 
   places = most_places(judged.map(reading => reading.value))
   lower = control_limit(:below).rounded(baseline, places).fraction()
