@@ -1,6 +1,6 @@
+import ./csv_file
 import ./helpers { good_mold, good_readings_with }
 import ./mold { Stretch }
-import ./csv_file
 
 fn findings_for(more_rows: Str, patterns: [Text] = [], seen: Shot = 4) -> Findings {
   judge_mold(good_mold(), good_readings_with(more_rows), rules.rule_set(patterns), seen)

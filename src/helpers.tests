@@ -1,9 +1,9 @@
 // What the modules' own tests share.
 import ./baseline { Baseline, estimate }
+import ./csv_file
 import ./mold { Mold, Stretch }
 import ./number { Number }
 import ./readings { Measured }
-import ./csv_file
 
 pub fn number(text: Str) -> Number {
   Number.read(text) else panic("a test's number is misspelled")

@@ -5,17 +5,17 @@ import io
 import system
 import ./baseline { SampleSize }
 import ./capability { Tolerance }
+import ./check { Findings }
+import ./csv_file
+import ./joining
 import ./limits { Deviations }
 import ./mold { Mold, Stretch }
-import ./check { Findings }
 import ./number { Number }
 import ./readings { Measured, Shot }
 import ./report
 import ./rules
-import ./strays
 import ./status { Criteria, Standings }
-import ./csv_file
-import ./joining
+import ./strays
 
 // No command changes or removes a file, so a baseline stays as it was frozen.
 claim never uses files except [files.read, io.save_new]

@@ -1,5 +1,5 @@
-import ./fraction { Fraction }
 import ./csv_file
+import ./fraction { Fraction }
 
 const measured = """
   shot,cavity,value

@@ -114,65 +114,3 @@ pub fn Move.in_deviations(self) -> Number {
   proof falling_short(self, exact, rounded.stepped(if @amount.sign() < 0 { 1 } else { -1 }))
   rounded
 }
-
-// They do, unless memory runs out, but nothing proves that of multiplying big numbers.
-pub spec fn comparisons_return(amounts: [Fraction]) -> Bool {
-  every a in amounts {
-    every b in amounts { a.compare(b) returns _ }
-  }
-}
-
-pub spec fn is_ascending(amounts: [Fraction]) -> Bool {
-  every later in 0..amounts.size {
-    every earlier in 0..later { not amounts[earlier].ratio().exceeds(amounts[later].ratio()) }
-  }
-}
-
-pub fn ascending(amounts: [Fraction]) -> List<Fraction> {
-  claim is_permutation(result, amounts) and result.size == amounts.size
-
-  claim if comparisons_return(amounts) { is_ascending(result) }
-
-  // Proving this would take a proof that multiplying big numbers always returns.
-  tested claim every at in 1..result.size { not result[at - 1].ratio().exceeds(result[at].ratio()) }
-
-  proof fractions_can_be_sorted(amounts)
-  var sorted = amounts.list()
-  sorted.sort_with((a, b) => a.compare(b) < 0)
-  sorted
-}
-
-// Whether it's zero, or else more than half of the amounts go at least that far, the same way.
-pub spec fn has_majority(amount: Fraction, amounts: [Fraction]) -> Bool {
-  reach = amount.ratio()
-  if reach.top > 0 {
-    2 * amounts.count(each => not reach.exceeds(each.ratio())) > amounts.size
-  } else {
-    reach.top == 0 or 2 * amounts.count(each => not each.ratio().exceeds(reach)) > amounts.size
-  }
-}
-
-// Of an even count, it's whichever of the middle two is nearer zero, or zero if they go opposite
-// ways. Their mean would let half of the amounts speak for them all.
-pub fn middle_toward_zero(amounts: [Fraction]) -> Fraction {
-  spec order = ascending(amounts)
-  spec half = amounts.size / 2
-  require amounts.size > 0
-  claim if amounts.size % 2 == 1 {
-    result == order[half]
-  } else if order[half - 1].sign() > 0 {
-    result == order[half - 1]
-  } else if order[half].sign() < 0 {
-    result == order[half]
-  } else {
-    result.sign() == 0
-  }
-
-  claim if comparisons_return(amounts) { has_majority(result, amounts) }
-
-  sorted = ascending(amounts)
-  middle = sorted.size / 2
-  if sorted.size % 2 == 1 { return sorted[middle] }
-  (low, high) = (sorted[middle - 1], sorted[middle])
-  if low.sign() > 0 { low } else if high.sign() < 0 { high } else { Fraction.of(0) }
-}

@@ -1,4 +1,4 @@
-import ./helpers { number, numbers }
+import ./helpers { number }
 
 fn move(amount: Str, variance: Str = "1") -> Move {
   Move { amount: number(amount).fraction(), variance: number(variance).fraction() }
@@ -43,17 +43,4 @@ test "a move is with the mold up to its threshold, and up to half its size" {
   )
   expect move(amount, variance: "4").is_with(number(mold_move).fraction(), deviations("0.5"))
     == is_with
-}
-
-test "an odd count has one middle, and an even one is as near zero as its middle two allow" {
-  (amounts, middle) = each(
-    ("9 -1 0.50", "0.5"),
-    ("9 -1 2 0.5", "0.5"),
-    ("-9 1 -2 -0.5", "-0.5"),
-    ("9 -1 2 -0.5", "0"),
-    ("-2 0 -2 0", "0"),
-    ("1.0 7 1 1.00", "1"),
-  )
-  found = middle_toward_zero(numbers(amounts).map(amount => amount.fraction()))
-  expect found.compare(number(middle).fraction()) == 0
 }

@@ -1,6 +1,5 @@
 // Each cavity's readings, in shot order.
 import ./number { Number }
-import ./joining
 
 // The number of a cycle of the machine, which makes one part in each cavity.
 pub type Shot = Int where it >= 0

@@ -3,17 +3,18 @@ import printf
 import unicode
 import ./alarms { Alarm }
 import ./capability { Tolerance, indices }
+import ./check { Finding, Findings }
 import ./fraction { Fraction }
 import ./judging { Reason, Reference, baseline_readiness }
 import ./limits { control_limit }
 import ./line { Line }
 import ./mold { Cavity, Mold }
-import ./check { Finding, Findings }
 import ./number { Number }
 import ./readings { Reading, Shot }
 import ./rules
-import ./strays { Strays }
 import ./status { Criteria, Ranked, Recent, Standing, Standings }
+import ./strays { Strays }
+import ./whole_mold
 
 // Statistics are printed with this many more decimal places than the baseline's readings have.
 const extra_places = 2
@@ -167,7 +168,7 @@ pub fn for_status(frozen: Mold, standings: Standings, criteria: Criteria) -> Tex
     text.add("{reading_lines(standing.scrap)}\n")
   }
 
-  mold_move = status.mold_move(standings)
+  mold_move = whole_mold.mold_move(standings)
   text.add("Latest {criteria.latest} readings, threshold {criteria.threshold.count} sd. ")
   text.add("Whole mold moved: {mold_move_words(standings, mold_move)}\n\n")
 

@@ -1,18 +1,15 @@
 // The `status` command: says where each cavity stands now, going by its latest readings.
 import ./baseline { Baseline, SampleSize, average, estimate, mean_of, most_places, varies }
 import ./capability { Tolerance, indices }
+import ./check
 import ./fraction { Fraction }
 import ./judging { Reason, Reference, map_cavities, obstacle, readiness }
 import ./limits { Deviations, Side }
 import ./mold { Mold }
-import ./check
-import ./moves { Move, middle_toward_zero, passes }
+import ./moves { Move, passes }
 import ./number { Number }
 import ./readings { Measured, Reading, Series, Shot }
 import ./rules { Rule }
-
-// Of two cavities, there's no telling which one moved.
-const fewest_for_mold_move = 3
 
 // `latest` is how many readings make a cavity's window.
 pub data Criteria { latest: SampleSize, threshold: Deviations, tolerance: Tolerance }
@@ -144,25 +141,6 @@ pub proof fn check_gives_the_same_reasons(
 
 pub fn Standing.recent(self) -> read Recent? {
   if @verdict is :judged(_, recent) { recent } else { none }
-}
-
-// The middle one of the judged cavities' moves, or none if there are too few of them.
-pub fn mold_move(standings: Standings) -> Fraction? {
-  spec judged = standings.filter_map((_, each) => {
-    if each.verdict is :judged(_, recent) { recent.move.amount } else { none }
-  })
-
-  claim result == if judged.size < 3 { none } else { middle_toward_zero(judged) }
-
-  // The mold is never said to have moved further than most of its judged cavities have.
-  claim if result is some(amount) and moves.comparisons_return(judged) {
-    moves.has_majority(amount, judged)
-  }
-
-  tested claim if result is some(amount) { moves.has_majority(amount, judged) }
-
-  amounts = standings.filter_map((_, each) => each.recent()?.move.amount)
-  if amounts.size < fewest_for_mold_move { none } else { middle_toward_zero(amounts) }
 }
 
 // It borrows the standing, whose scrap may be millions of readings.

@@ -1,6 +1,6 @@
 import ./helpers { good_mold, good_readings_with, number }
 
-fn standings_for(more_rows: Str, lower: Str = "-", upper: Str = "-") -> Standings {
+pub fn standings_for(more_rows: Str, lower: Str = "-", upper: Str = "-") -> Standings {
   tolerance = Tolerance { lower: Number.read(lower), upper: Number.read(upper) }
   criteria = Criteria { latest: 2, threshold: Deviations.of(1), tolerance }
   judge_mold(good_mold(), good_readings_with(more_rows), criteria)
@@ -36,12 +36,6 @@ test "readings in the stretch don't fill a window, and a missing baseline is the
     "D not_judged(no_later_readings)",
     "new not_judged(not_in_baseline)",
   ]
-}
-
-test "the mold's move takes three judged cavities, and one worn one doesn't shift it" {
-  two = "5,A,0\n6,A,0\n5,B,900\n6,B,900\n5,C,9\n6,C,9\n5,D,0.25\n"
-  expect mold_move(standings_for(two)) is none
-  expect mold_move(standings_for(two + "6,D,0.25\n"))?.compare(Fraction.of(1, 4)) == 0
 }
 
 test "cavities are ranked by the size of their move in deviations, and ties keep their order" {

@@ -29,15 +29,3 @@ proof fn falling_short(move: Move, exact: Line, count: Ratio) {
   claim if count.top == 0 { move.is_understated_by(count) == (move.amount.sign() != 0) }
   claim if move.amount.sign() == 0 { not move.is_understated_by(count) }
 }
-
-proof fn fractions_can_be_sorted(amounts: [Fraction]) {
-  claim every a in amounts {
-    every b in amounts {
-      every c in amounts {
-        not c.ratio().exceeds(a.ratio())
-          or c.ratio().exceeds(b.ratio())
-          or b.ratio().exceeds(a.ratio())
-      }
-    }
-  }
-}
