@@ -59,6 +59,17 @@ pub fn map_cavities<T: Owned>(
   measured: Measured,
   judge: fn(Str, Series) -> T,
 ) -> Map<Text, T> {
+  claim every name, series in measured {
+    result.get(name) is some(own) and identical(own, judge(name, series))
+  }
+
+  claim every name, _ in frozen.cavities {
+    measured.has(name)
+      or (result.get(name) is some(own) and identical(own, judge(name, Series.empty())))
+  }
+
+  claim every name, _ in result { measured.has(name) or frozen.cavities.has(name) }
+
   var judged = Map<Text, T>()
   for name, _ in frozen.cavities { judged[name] = judge(name, Series.empty()) }
   for name, series in measured { judged[name] = judge(name, series) }
