@@ -1,11 +1,14 @@
 // The `check` command: gives each cavity its verdict on the readings that came after the baseline.
 import ./alarms { Alarm, completes }
 import ./baseline { Baseline }
-import ./judging { Reason, Reference, map_cavities, obstacle, readiness }
+import ./judging { Reason, map_cavities, obstacle, readiness }
 import ./limits { control_limit, is_inside }
 import ./mold { Mold }
 import ./readings { Measured, Reading, Series, Shot }
 import ./rules { Rule, control_rule }
+
+// A cavity's baseline and its frozen readings' places, which give the limits that alarms print.
+pub data Reference { baseline: Baseline, places: Size }
 
 pub type Verdict =
   | in_control
@@ -124,10 +127,16 @@ pub fn judge_cavity(
   }
 
   claim if frozen.cavities.get(cavity) is some(known) and known.baseline is :usable(baseline) {
-    own = Reference { baseline, places: known.places }
     (result.verdict is :out_of_control(_, _)) == has_pattern(chosen, baseline, watched, seen)
       and if judged.size > 0 {
-        result.verdict == apply_rules(cavity, own, series.after(frozen.stretch.last), chosen, seen)
+        result.verdict == apply_rules(
+          cavity,
+          baseline,
+          known.places,
+          series.after(frozen.stretch.last),
+          chosen,
+          seen,
+        )
       }
   }
 
@@ -147,8 +156,8 @@ pub fn judge_cavity(
   verdict: Verdict = match readiness(frozen, cavity, later, needed: 1) {
     // Old readings stay in, or a pattern that's split between two mornings would be seen on
     // neither.
-    :ready(reference) =>
-      apply_rules(cavity, reference, series.after(frozen.stretch.last), chosen, seen)
+    :ready(baseline, places) =>
+      apply_rules(cavity, baseline, places, series.after(frozen.stretch.last), chosen, seen)
     :not_ready(reason) => :not_judged(reason)
   }
 
@@ -157,30 +166,25 @@ pub fn judge_cavity(
 
 fn apply_rules(
   cavity: Str,
-  reference: Reference,
+  baseline: Baseline,
+  places: Size,
   series: Series,
   chosen: [Rule],
   seen: Shot,
 ) -> Verdict {
-  spec is_alarmed = has_pattern(chosen, reference.baseline, series.readings, seen)
+  spec is_alarmed = has_pattern(chosen, baseline, series.readings, seen)
   claim (result is :out_of_control(_, _)) == is_alarmed
   claim (result is :in_control) == not is_alarmed
   claim if result is :in_control and has_control_rules(chosen) {
-    every reading in series.readings {
-      reading.shot <= seen or is_inside(reference.baseline, reading.value)
-    }
+    every reading in series.readings { reading.shot <= seen or is_inside(baseline, reading.value) }
   }
 
-  claim if result is :out_of_control(used, _) { used == reference }
+  claim if result is :out_of_control(used, _) { used == Reference { baseline, places } }
   claim if result is :out_of_control(_, all) { all.sorted((a, b) => a.shot < b.shot) }
   claim if result is :out_of_control(_, all) {
-    is_permutation(
-      all,
-      chosen.flat_map(rule => alarms.find(cavity, rule, reference.baseline, series, seen)),
-    )
+    is_permutation(all, chosen.flat_map(rule => alarms.find(cavity, rule, baseline, series, seen)))
   }
 
-  baseline = reference.baseline
   var raised = List<Alarm>()
   for done, rule in chosen {
     invariant raised.is_empty() == not has_pattern(chosen[..done], baseline, series.readings, seen)
@@ -196,5 +200,5 @@ fn apply_rules(
 
   if raised.is_empty() { return :in_control }
   raised.sort_by_int(alarm => alarm.shot)
-  :out_of_control(reference, raised)
+  :out_of_control(Reference { baseline, places }, raised)
 }

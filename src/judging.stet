@@ -4,9 +4,6 @@ import ./baseline { Baseline }
 import ./mold { Cavity, Mold }
 import ./readings { Measured, Series }
 
-// A cavity's usable baseline, and the most decimal places that any of its frozen readings has.
-pub data Reference { baseline: Baseline, places: Size }
-
 // Why a cavity isn't judged.
 pub type Reason =
   | not_in_baseline
@@ -15,7 +12,8 @@ pub type Reason =
   | no_later_readings
   | too_few(later: Size, needed: Int)
 
-pub type Readiness = ready(Reference) | not_ready(Reason)
+// `places` is the most decimal places that any of the cavity's frozen readings has.
+pub type Readiness = ready(baseline: read Baseline, places: Size) | not_ready(Reason)
 
 // The first thing that keeps a cavity with so many later readings from being judged, if any does.
 pub spec fn obstacle(frozen: Mold, cavity: Str, later: Size, needed: Int) -> Reason? {
@@ -29,7 +27,7 @@ pub spec fn obstacle(frozen: Mold, cavity: Str, later: Size, needed: Int) -> Rea
 // Goes by a frozen cavity's baseline alone.
 pub fn baseline_readiness(cavity: Cavity) -> Readiness {
   match cavity.baseline {
-    :usable(baseline) => :ready(Reference { baseline, places: cavity.places })
+    :usable(baseline) => :ready(baseline, cavity.places)
     :too_short => :not_ready(:too_short)
     :no_variation => :not_ready(:no_variation)
   }
@@ -38,10 +36,10 @@ pub fn baseline_readiness(cavity: Cavity) -> Readiness {
 // The cavity has `later` readings to be judged on, and the command takes at least `needed`.
 pub fn readiness(frozen: Mold, cavity: Str, later: Size, needed: Int) -> Readiness {
   claim match result {
-    :ready(reference) => obstacle(frozen, cavity, later, needed) is none
+    :ready(baseline, places) => obstacle(frozen, cavity, later, needed) is none
       and frozen.cavities.get(cavity) is some(known)
-      and known.baseline == :usable(reference.baseline)
-      and known.places == reference.places
+      and known.baseline == :usable(baseline)
+      and known.places == places
     :not_ready(reason) => obstacle(frozen, cavity, later, needed) == reason
   }
 

@@ -2,10 +2,11 @@
 import printf
 import unicode
 import ./alarms { Alarm }
+import ./baseline { Baseline }
 import ./capability { Tolerance, indices }
-import ./check { Finding, Findings }
+import ./check { Finding, Findings, Reference }
 import ./fraction { Fraction }
-import ./judging { Reason, Reference, baseline_readiness }
+import ./judging { Reason, baseline_readiness }
 import ./limits { control_limit }
 import ./line { Line }
 import ./mold { Cavity, Mold }
@@ -20,7 +21,7 @@ import ./whole_mold
 const extra_places = 2
 const readings_per_line = 5
 
-fn printed_places(reference: Reference) -> Size { reference.places + extra_places }
+fn printed_places(frozen_places: Size) -> Size { frozen_places + extra_places }
 
 pub fn baselines(frozen: Mold) -> Text {
   var rows: List<List<Text>> = [["cavity", "readings", "mean", "sd", "lower limit", "upper limit"]]
@@ -36,9 +37,8 @@ fn heading(frozen: Mold) -> Text {
 }
 
 fn statistics(frozen: Mold, cavity: Cavity) -> List<Text> {
-  baseline_cells(frozen, cavity, reference => {
-    baseline = reference.baseline
-    places = printed_places(reference)
+  baseline_cells(frozen, cavity, (baseline, frozen_places) => {
+    places = printed_places(frozen_places)
     [
       "{Line.at(baseline.mean).round(places)}",
       "{baseline.deviation().round(places)}",
@@ -57,8 +57,8 @@ pub fn capabilities(frozen: Mold, tolerance: Tolerance) -> Text {
   var rows: List<List<Text>> = [["cavity", "readings", "Cp", "Cpl", "Cpu", "Cpk"]]
   for name, cavity in frozen.cavities {
     rows.push(
-      [name, "{cavity.count}"] + baseline_cells(frozen, cavity, reference => {
-        found = indices(reference.baseline, tolerance)
+      [name, "{cavity.count}"] + baseline_cells(frozen, cavity, (baseline, _) => {
+        found = indices(baseline, tolerance)
         [or_dash(found.cp), or_dash(found.cpl), or_dash(found.cpu), or_dash(found.cpk)]
       })
     )
@@ -84,9 +84,13 @@ fn or_dash(index: Number?) -> Text {
 }
 
 // Returns four cells about a cavity's baseline. If it has none, they're dashes, and why follows.
-fn baseline_cells(frozen: Mold, cavity: Cavity, cells: fn(Reference) -> List<Text>) -> List<Text> {
+fn baseline_cells(
+  frozen: Mold,
+  cavity: Cavity,
+  cells: fn(Baseline, Size) -> List<Text>,
+) -> List<Text> {
   match baseline_readiness(cavity) {
-    :ready(reference) => cells(reference)
+    :ready(baseline, places) => cells(baseline, places)
     :not_ready(reason) => List<Text>.filled(4, "-") + [reason_words(frozen, reason)]
   }
 }
@@ -134,7 +138,7 @@ fn alarm_lines(reference: Reference, alarm: Alarm) -> Text {
   var text = "ALARM cavity {printf.replace_control_chars(alarm.cavity)}, shot {alarm.shot}: "
   text.add("{alarm.rule}")
   if alarm.rule is :beyond(_, limit) {
-    text.add(" ({limit.rounded(reference.baseline, printed_places(reference))})")
+    text.add(" ({limit.rounded(reference.baseline, printed_places(reference.places))})")
   }
 
   text + "\n" + reading_lines(alarm.readings)
@@ -188,7 +192,9 @@ fn mold_move_words(standings: Standings, mold_move: Fraction?) -> Text {
   known = mold_move else return "unknown"
   var places: Size = 0
   for _, standing in standings {
-    if standing.verdict is :judged(reference, _) { places = max(places, printed_places(reference)) }
+    if standing.verdict is :judged(frozen_places, _) {
+      places = max(places, printed_places(frozen_places))
+    }
   }
 
   "{Line.at(known).round(places)}"
@@ -196,8 +202,8 @@ fn mold_move_words(standings: Standings, mold_move: Fraction?) -> Text {
 
 // Returns five cells about a cavity's window, which are dashes if it isn't judged.
 fn window_cells(standing: Standing) -> List<Text> {
-  :judged(reference, recent) = standing.verdict else return List<Text>.filled(5, "-")
-  places = printed_places(reference)
+  :judged(frozen_places, recent) = standing.verdict else return List<Text>.filled(5, "-")
+  places = printed_places(frozen_places)
   [
     "{recent.first}-{recent.last}",
     "{Line.at(recent.mean).round(places)}",

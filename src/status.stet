@@ -3,7 +3,7 @@ import ./baseline { Baseline, SampleSize, average, estimate, mean_of, most_place
 import ./capability { Tolerance, indices }
 import ./check
 import ./fraction { Fraction }
-import ./judging { Reason, Reference, map_cavities, obstacle, readiness }
+import ./judging { Reason, map_cavities, obstacle, readiness }
 import ./limits { Deviations, Side }
 import ./mold { Mold }
 import ./moves { Move, passes }
@@ -17,7 +17,8 @@ pub data Criteria { latest: SampleSize, threshold: Deviations, tolerance: Tolera
 // What a cavity's window shows. `drift` is none if it's steady.
 pub data Recent { first: Shot, last: Shot, mean: Fraction, move: Move, drift: Side?, cpk: Number? }
 
-pub type Verdict = judged(reference: Reference, recent: Recent) | not_judged(reason: Reason)
+// `places` is that of the cavity's frozen readings, which its numbers are printed by.
+pub type Verdict = judged(places: Size, recent: Recent) | not_judged(reason: Reason)
 
 // `scrap` is all of the cavity's later readings that are out of tolerance, in shot order.
 pub data Standing { verdict: Verdict, scrap: List<Reading> }
@@ -43,10 +44,10 @@ pub fn judge_cavity(frozen: Mold, cavity: Str, series: Series, criteria: Criteri
   spec after = series.readings.filter(reading => reading.shot > frozen.stretch.last)
   spec reason_due = obstacle(frozen, cavity, after.size, criteria.latest)
   claim match result.verdict {
-    :judged(reference, recent) => reason_due is none
+    :judged(places, recent) => reason_due is none
       and frozen.cavities.get(cavity) is some(known)
       and known.baseline is :usable(baseline)
-      and reference == Reference { baseline, places: known.places }
+      and places == known.places
       and after.size >= criteria.latest
       and recent.describes(after[after.size - criteria.latest..], baseline, criteria)
     :not_judged(reason) => reason_due == reason
@@ -56,10 +57,8 @@ pub fn judge_cavity(frozen: Mold, cavity: Str, series: Series, criteria: Criteri
 
   later = series.after(frozen.stretch.last).readings
   verdict: Verdict = match readiness(frozen, cavity, later.size, needed: criteria.latest) {
-    :ready(reference) => {
-      recent = describe(later.last_items(criteria.latest), reference.baseline, criteria)
-      :judged(reference, recent)
-    }
+    :ready(baseline, places) =>
+      :judged(places, describe(later.last_items(criteria.latest), baseline, criteria))
     :not_ready(reason) => :not_judged(reason)
   }
 

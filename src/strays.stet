@@ -31,16 +31,16 @@ pub fn find(frozen: Mold, measured: Measured, cavity: Str) -> Strays? {
     result is none
   }
 
-  :ready(reference) = baseline_readiness(try frozen.cavities.get(cavity)) else return none
+  :ready(baseline, _) = baseline_readiness(try frozen.cavities.get(cavity)) else return none
   series = try measured.get(cavity)
   in_stretch = series.readings.filter(reading => frozen.stretch.has(reading.shot))
-  beyond = beyond_limits(reference.baseline, in_stretch)
+  beyond = beyond_limits(baseline, in_stretch)
   if beyond.is_empty() { return none }
   Strays {
     cavity,
     count: beyond.size,
     total: in_stretch.size,
-    farthest: farthest(beyond, reference.baseline.mean),
+    farthest: farthest(beyond, baseline.mean),
   }
 }
 
