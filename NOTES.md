@@ -14,8 +14,8 @@
    the same readings are split among files never changes a baseline, an alarm or a verdict.
 7. None of my rules is dropped, and the control limits are always checked.
 8. Whenever readings complete one of my patterns I get an alarm, and never otherwise. With `--since`,
-   that's whenever a reading from that shot on completes one, even if it began before that shot. If
-   it's the first shot after the stretch, it changes no alarm, count or exit code.
+   that's whenever a reading from that shot on completes one, even if it began before that shot. Giving
+   it the first shot after the stretch changes no alarm, count or exit code.
 9. Every alarm names the cavity, the rule and the readings behind it, and no others.
 10. A cavity that couldn't be judged, such as one with no reading from the `--since` shot on, is never
     reported as being in control.
