@@ -213,17 +213,17 @@ and `status` each take about 3 seconds on them, and `status` takes 750 MB if the
   `check` and `status`, a cavity that isn't judged gets the right reason.
 - **`--since`.** Alarms and verdicts go by the patterns that are completed from that shot on. An alarm
   lists older readings only as far back as its first such pattern reaches. A shot is refused just when
-  it isn't after the stretch, and the first one after it changes no alarm, count or exit code. If
-  today's check has yesterday's readings too, with the same rules, and starts where that one ended,
-  then no pattern falls between the two.
+  it isn't after the stretch, and the first one after it changes no alarm, count or exit code. Say
+  yesterday's check had all the readings up to some shot, and today's has those too, with the same rules
+  and `--since` the next shot. Then one or both find a cavity out of control just when a single check would.
 - **Capability.** Cp, Cpl and Cpu are the exact values rounded down to three places, and Cpk is the
   lesser side, for a baseline or a window. There's no index for a tolerance limit that wasn't given.
 - **Drift.** `status` judges a cavity just when it has a baseline and a full window, and calls it
   drifted, or `with the mold`, just as described above. `in sd` is its exact move in deviations, rounded
   away from zero. No cavity is left out of the ranking.
-- **The mold's move.** It's the middle move, as described above. Unless it's exactly zero, more than
-  half of the judged cavities moved at least that far, the same way. The proof supposes that comparing
-  any two of the moves finishes, which is only tested.
+- **The mold's move.** It's the middle move, as described above. Unless it's zero, more than half of
+  the judged cavities moved at least that far, the same way. That's before it's rounded for printing.
+  The proof supposes that comparing any two of the moves finishes, which is only tested.
 - **Scrap.** A cavity's scrap is just its own later readings that are out of tolerance. `status` reports
   that all is well just when every cavity is judged and steady, and has no scrap.
 
